@@ -1,5 +1,5 @@
 // The rails behind the screen, and the puppets that hang on them.
-import ./puppet { Puppet }
+import ./puppet { Puppet, Width }
 
 // The rails, from the screen toward the lamps. A rail enlarges shadows `scale` times, and either
 // lamp pushes them `shift` squares to the side. Enlarged, each rail is as long as the screen.
@@ -58,4 +58,108 @@ pub fn Stage.add(edit self, hung: Hung) -> Bool {
   if not @has_room(@puppets.size, hung) { return false }
   @puppets.push(hung)
   true
+}
+
+// The puppet at `index` could hang in this pose, with the others where they are.
+pub spec fn fits(puppets: [Hung], index: Size, pose: Pose) -> Bool {
+  moved = Hung { puppet: puppets[index].puppet, pose }
+  is_on_rail(moved) and every i in 0..puppets.size { i == index or are_apart(moved, puppets[i]) }
+}
+
+// The same puppets hang in both, and all but the one at `index` are where they were.
+pub spec fn moves_only(index: Size, before: [Hung], after: [Hung]) -> Bool {
+  after.size == before.size and every i in 0..before.size {
+    after[i].puppet == before[i].puppet and (i == index or after[i].pose == before[i].pose)
+  }
+}
+
+fn Stage.can_take(self, index: Size, pose: Pose) -> Bool {
+  require index < @puppets.size
+  claim result == fits(@puppets, index, pose)
+
+  @has_room(index, Hung { puppet: @puppets[index].puppet, pose })
+}
+
+// Mirrors a puppet where it hangs.
+pub fn Stage.flip(edit self, index: Size) {
+  require index < @puppets.size
+  spec before = old @puppets[index].pose
+  claim moves_only(index, old @puppets, @puppets)
+  claim @puppets[index].pose == Pose { ..before, is_flipped: not before.is_flipped }
+
+  @puppets[index].pose.is_flipped = not @puppets[index].pose.is_flipped
+}
+
+pub table Side | sign: Int {
+  left         | -1
+  right        | 1
+}
+
+// Slides a puppet to the next free spot on that side, which may be beyond its neighbors. Returns
+// false if there's none.
+pub fn Stage.slide(edit self, index: Size, side: Side) -> Bool {
+  require index < @puppets.size
+  spec before = old @puppets[index].pose
+  claim moves_only(index, old @puppets, @puppets)
+  claim @puppets[index].pose == Pose { ..before, left: @puppets[index].pose.left }
+  claim if result {
+    is_toward(side, before.left, @puppets[index].pose.left)
+  } else {
+    @puppets[index].pose == before
+  }
+
+  // It passes over no spot where it would fit.
+  claim every left: Spot {
+    if is_toward(side, before.left, left) and fits(old @puppets, index, Pose { ..before, left }) {
+      result and not is_toward(side, left, @puppets[index].pose.left)
+    }
+  }
+
+  pose = @puppets[index].pose
+  var tried = pose.left
+  while Spot.of(tried + side.sign) is some(next) {
+    if @can_take(index, Pose { ..pose, left: next }) {
+      @puppets[index].pose.left = next
+      return true
+    }
+
+    tried = next
+  }
+
+  false
+}
+
+spec fn is_toward(side: Side, from: Int, to: Int) -> Bool {
+  if side is :left { to < from } else { to > from }
+}
+
+// Moves a puppet to the free spot on `rail` that leaves its shadow closest to where it was, taking
+// both lamps together. Returns false if that rail has no room for it.
+pub fn Stage.move_to_rail(edit self, index: Size, rail: Rail) -> Bool {
+  require index < @puppets.size
+  spec before = old @puppets[index].pose
+  claim moves_only(index, old @puppets, @puppets)
+  claim @puppets[index].pose
+    == if result { Pose { ..before, rail, left: @puppets[index].pose.left } } else { before }
+  claim every left: Spot {
+    result or not fits(old @puppets, index, Pose { ..before, rail, left })
+  }
+
+  pose = @puppets[index].pose
+  width = @puppets[index].puppet.width
+  var best: Pose? = none
+  for left in 0..rail.length {
+    tried = Pose { ..pose, rail, left }
+    if not @can_take(index, tried) { continue }
+    if best is some(other) and drift(width, pose, other) <= drift(width, pose, tried) { continue }
+    best = tried
+  }
+
+  @puppets[index].pose = best else return false
+  true
+}
+
+// How far apart the middles of a puppet's shadows are in two poses, in half squares.
+fn drift(width: Width, from: Pose, to: Pose) -> Int {
+  ((2 * from.left + width) * from.rail.scale - (2 * to.left + width) * to.rail.scale).abs()
 }
