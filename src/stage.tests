@@ -1,6 +1,4 @@
-fn bar(width: Size, rail: Rail, left: Spot) -> Hung {
-  Hung { puppet: Frozen.of(Puppet.new("bar", 0, "#".repeat(width))), pose: Pose { rail, left } }
-}
+import ./helpers { bar, stage_of }
 
 test "puppets on one rail may touch, but not overlap" {
   var stage = Stage.new()
@@ -19,12 +17,6 @@ test "a puppet can't hang past the end of its rail" {
   var stage = Stage.new()
   expect not stage.add(bar(4, rail, last + 1))
   expect stage.add(bar(4, rail, last))
-}
-
-fn stage_of(puppets: [Hung]) -> Stage {
-  var stage = Stage.new()
-  for hung in puppets { expect stage.add(hung) }
-  stage
 }
 
 test "a puppet slides a square at a time, hops its neighbor, and stops at the end" {

@@ -1,0 +1,13 @@
+import ./puppet { Puppet }
+import ./stage { Hung, Pose, Rail, Spot, Stage }
+
+// A solid puppet on the floor, one square tall.
+pub fn bar(width: Size, rail: Rail, left: Spot) -> Hung {
+  Hung { puppet: Frozen.of(Puppet.new("bar", 0, "#".repeat(width))), pose: Pose { rail, left } }
+}
+
+pub fn stage_of(puppets: [Hung]) -> Stage {
+  var stage = Stage.new()
+  for hung in puppets { expect stage.add(hung) }
+  stage
+}

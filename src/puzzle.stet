@@ -1,0 +1,105 @@
+// A pair of targets, and how an arrangement is judged against them.
+import ./light { Lamp, is_dark, screen_height, screen_width }
+import ./stage { Stage }
+
+// The targets are the shadows of `answer`, which the player never sees.
+pub type Puzzle { pub readonly start: Stage, answer: Stage }
+  // It can be won with the puppets that it gives out, and isn't won already.
+  claim has_same_puppets(@start, @answer)
+  claim not casts_same_shadows(@start, @answer)
+
+pub spec fn has_same_puppets(a: Stage, b: Stage) -> Bool {
+  a.puppets.size == b.puppets.size
+    and every i in 0..a.puppets.size { a.puppets[i].puppet == b.puppets[i].puppet }
+}
+
+spec fn casts_same_shadows(a: Stage, b: Stage) -> Bool {
+  every x in 0..screen_width {
+    every y in 0..screen_height { agree_at(a, b, x, y) }
+  }
+}
+
+spec fn agree_at(a: Stage, b: Stage, x: Int, y: Int) -> Bool {
+  is_dark(a, :first, x, y) == is_dark(b, :first, x, y)
+    and is_dark(a, :second, x, y) == is_dark(b, :second, x, y)
+}
+
+// Returns none if the two have different puppets, or if there would be nothing to solve.
+pub fn Puzzle.of(take start: Stage, take answer: Stage) -> Puzzle? {
+  if start.puppets.size != answer.puppets.size { return none }
+  for i, hung in start.puppets {
+    if hung.puppet != answer.puppets[i].puppet { return none }
+  }
+
+  if looks_same(start, answer) { return none }
+  Puzzle { start, answer }
+}
+
+fn looks_same(a: Stage, b: Stage) -> Bool {
+  claim result == casts_same_shadows(a, b)
+
+  for x in 0..screen_width {
+    invariant every done in 0..x {
+      every y in 0..screen_height { agree_at(a, b, done, y) }
+    }
+
+    for y in 0..screen_height {
+      invariant every done in 0..y { agree_at(a, b, x, done) }
+
+      if is_dark(a, :first, x, y) != is_dark(b, :first, x, y) { return false }
+      if is_dark(a, :second, x, y) != is_dark(b, :second, x, y) { return false }
+    }
+  }
+
+  true
+}
+
+// Only the outlines count, so this may accept an arrangement that isn't the hidden one.
+pub fn Puzzle.is_solved_by(self, stage: Stage) -> Bool {
+  claim result == casts_same_shadows(stage, @answer)
+
+  // The marks never send a player looking for a mistake that isn't there, or hide one that is.
+  claim result == every x in 0..screen_width {
+    every y in 0..screen_height {
+      @mark(stage, :first, x, y) is :light | :shadow
+        and @mark(stage, :second, x, y) is :light | :shadow
+    }
+  }
+
+  looks_same(stage, @answer)
+}
+
+pub fn Puzzle.wants_dark(self, lamp: Lamp, x: Int, y: Int) -> Bool { is_dark(@answer, lamp, x, y) }
+
+// How a square compares with the target. The first two are right.
+pub type Mark = light | shadow | missing | stray
+
+pub fn Puzzle.mark(self, stage: Stage, lamp: Lamp, x: Int, y: Int) -> Mark {
+  claim (result is :shadow | :stray) == is_dark(stage, lamp, x, y)
+  claim (result is :shadow | :missing) == is_dark(@answer, lamp, x, y)
+
+  match (@wants_dark(lamp, x, y), is_dark(stage, lamp, x, y)) {
+    (false, false) => :light
+    (true, true) => :shadow
+    (true, false) => :missing
+    (false, true) => :stray
+  }
+}
+
+// How many squares are wrong by one lamp.
+pub data Tally { missing: Size = 0, stray: Size = 0 }
+
+pub fn Puzzle.tally(self, stage: Stage, lamp: Lamp) -> Tally {
+  var tally = Tally {}
+  for x in 0..screen_width {
+    for y in 0..screen_height {
+      match @mark(stage, lamp, x, y) {
+        :missing => tally.missing += 1
+        :stray => tally.stray += 1
+        :light | :shadow => {}
+      }
+    }
+  }
+
+  tally
+}
