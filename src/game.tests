@@ -1,0 +1,40 @@
+import ./helpers { bar, stage_of }
+import ./stage { Pose }
+
+// The first puppet belongs at spot 12 of the far rail. The second fills most of the middle rail.
+fn new_game() -> Game {
+  start = stage_of([bar(8, :far, 10), bar(20, :middle, 5)])
+  answer = stage_of([bar(8, :far, 12), bar(20, :middle, 5)])
+  Game.new(Puzzle.of(start, answer) else panic("it isn't a puzzle"))
+}
+
+fn Game.pose(self) -> Pose { @stage.puppets[0].pose }
+
+test "a game is won by the move that matches the targets, and then stays won" {
+  var game = new_game()
+  expect game.play(0, :slide(:right)) == :moved and not game.is_won()
+  expect game.play(0, :slide(:right)) == :moved and game.is_won()
+  expect game.play(0, :slide(:right)) == :already_won and game.is_won()
+}
+
+test "a stride is five slides, or as many as there's room for" {
+  var game = new_game()
+  expect game.play(0, :slide(:left)) == :moved
+  expect game.play(0, :stride(:left)) == :moved and game.pose().left == 4
+  expect game.play(0, :stride(:left)) == :moved and game.pose().left == 0
+  expect game.play(0, :stride(:left)) == :no_room
+}
+
+test "a puppet passes over a rail that's full, and stops at the last one" {
+  var game = new_game()
+  expect game.play(0, :toward_screen) == :no_room
+  expect game.play(0, :toward_lamps) == :moved and game.pose().rail == :near
+  expect game.play(0, :toward_lamps) == :no_room
+  expect game.play(0, :toward_screen) == :moved and game.pose().rail == :far
+}
+
+test "a puppet stops at the next rail if there's room" {
+  var game = new_game()
+  expect game.play(1, :toward_lamps) == :moved
+  expect game.play(1, :toward_screen) == :moved and game.stage.puppets[1].pose.rail == :middle
+}
