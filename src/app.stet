@@ -16,6 +16,10 @@ pub fn App.new() -> App { App { game: Game.new(story.quarrel_and_embrace()) } }
 
 pub fn App.picked_puppet(self) -> Hung { @game.stage.puppets[@picked] }
 
+pub fn App.scene_title(self, lamp: Lamp) -> Text {
+  if lamp is :first { "The quarrel" } else { "The embrace" }
+}
+
 // A number that no puppet has does nothing.
 pub fn App.pick(edit self, index: Size) {
   if index < @game.stage.puppets.size { @picked = index }

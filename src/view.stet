@@ -1,6 +1,7 @@
 // Where things go on the terminal, and what each key does.
 import extra/term_ui as ui
 import ./app { App }
+import ./backstage
 import ./cotton
 
 const columns = 80
@@ -24,7 +25,10 @@ pub fn show(edit app: App) {
 
 fn theater(app: App, padding: (Size, Size)) {
   ui.row(padding: padding, () => {
-    ui.canvas(height: :fixed(rows), (edit frame) => cotton.draw(edit frame, app))
+    ui.canvas(height: :fixed(rows), (edit frame) => {
+      cotton.draw(edit frame, app)
+      backstage.draw(edit frame, app, top: cotton.cotton_rows)
+    })
   })
 }
 

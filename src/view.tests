@@ -84,3 +84,24 @@ test "a window that's too small says so, and takes no moves that can't be seen" 
   _ = player.press("q")
   expect player.session.has_quit()
 }
+
+// The keys that solve the first puzzle. The woman waits on the middle rail while the tree goes by.
+const story_solution = "4{down}{left}1f{down}2f{down}5{right}..3f{right}1{up}2{right.repeat(4)}"
+
+test "the rails, the lamps and both scores are below the screen" {
+  var player = Player.new()
+  expect player.press("2f{down}4{down}").text().lines()[20..].map(line => line.trim_end()) == [
+    "[      5 tree      ][  3  ]───────────[    1 woman     ]──── far    ×1 shift 1",
+    "The quarrel    ──────[ 2 man  ]────────────── The embrace    middle ×2 shift 7",
+    "█ 245 missing       ──────────[ 4 ]─────      █ 327 missing  near   ×3 shift 13",
+    `█ 362 stray            \☼/         ○          █ 350 stray`,
+  ]
+
+  expect player.press(" ").text().contains(`○         \☼/`)
+}
+
+test "the quarrel and the embrace can be won from the keyboard" {
+  var player = Player.new()
+  expect player.press(story_solution).text().count("✓ matched") == 2
+  expect player.app.game.is_won()
+}

@@ -1,0 +1,66 @@
+// Draws what's behind the cotton, as seen from above: the rails, and then the lamps. Each lamp's
+// score is in the corner on its side.
+import extra/tui { Frame, Style }
+import ./app { App }
+import ./cotton
+import ./light { Lamp, screen_width }
+import ./stage { Hung, Rail }
+
+const muted = Style { dim: true }
+const lit = Style { color: :yellow, bold: true }
+
+// It takes four rows, starting at `top`.
+pub fn draw(edit frame: Frame, app: App, top: Int) {
+  for rail in Rail.all {
+    row = top + Int(rail)
+    frame.put(left_end(rail), row, "─".repeat(rail.length), muted)
+    frame.put(
+      screen_width + 1,
+      row,
+      "{rail.name.pad_end(6)} ×{rail.scale} shift {rail.shift}",
+      if rail == app.picked_puppet().pose.rail { lit } else { muted },
+    )
+  }
+
+  for index, hung in app.game.stage.puppets {
+    rail = hung.pose.rail
+    style = if index == app.picked { Style { ..lit, reverse: true } } else { Style {} }
+    frame.put(left_end(rail) + hung.pose.left, top + Int(rail), batten(index, hung), style)
+  }
+
+  for lamp in Lamp.all {
+    column = if lamp is :first { 23 } else { 34 }
+    if lamp == app.lamp {
+      frame.put(column, top + 3, `\☼/`, lit)
+    } else {
+      frame.put(column, top + 3, " ○ ", muted)
+    }
+
+    draw_score(edit frame, app, lamp, top + 1)
+  }
+}
+
+fn left_end(rail: Rail) -> Int { (screen_width - rail.length) / 2 }
+
+// A bar as wide as the puppet, with its number, and its name if there's room.
+fn batten(index: Size, hung: Hung) -> Text {
+  room = hung.puppet.width - 2
+  named = "{index + 1} {hung.puppet.name}"
+  label = if named.size <= room { named } else { "{index + 1}" }
+  "[{label.pad_start((room + label.size) / 2).pad_end(room)}]"
+}
+
+fn draw_score(edit frame: Frame, app: App, lamp: Lamp, top: Int) {
+  column = if lamp is :first { 0 } else { 46 }
+  frame.put(column, top, app.scene_title(lamp), if lamp == app.lamp { lit } else { muted })
+
+  tally = app.game.puzzle.tally(app.game.stage, lamp)
+  if tally.missing == 0 and tally.stray == 0 {
+    return frame.put(column, top + 1, "✓ matched", Style { color: :green, bold: true })
+  }
+
+  frame.put(column, top + 1, "█", Style { color: cotton.color_of(:missing, false, lamp) })
+  frame.put(column + 2, top + 1, "{tally.missing} missing", Style {})
+  frame.put(column, top + 2, "█", Style { color: cotton.color_of(:stray, false, lamp) })
+  frame.put(column + 2, top + 2, "{tally.stray} stray", Style {})
+}
