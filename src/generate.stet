@@ -1,0 +1,80 @@
+// Makes a puzzle by hiding a random arrangement, and keeping its shadows as the targets.
+import random { Rng }
+import ./light { Lamp, screen_height, screen_width, shades }
+import ./props { props }
+import ./puppet { Puppet }
+import ./puzzle { Puzzle }
+import ./stage { Hung, Pose, Rail, Stage }
+
+// Any six props fit side by side on the far rail.
+pub type CastSize = Int where 3 <= it <= 6
+
+// The same seed and size always give the same puzzle.
+pub fn from_seed(seed: Int, size: CastSize) -> Puzzle {
+  var rng = random.new(seed)
+  loop {
+    cast =
+      rng.sample(props, size).map(prop => Frozen.of(Puppet.new(prop.name, prop.lift, prop.drawing)))
+    answer = scatter(edit rng, cast) else continue
+    if not is_fair(answer) { continue }
+    return Puzzle.of(line_up(cast), answer) else continue
+  }
+}
+
+// Hangs the cast at random, on all three rails. Returns none if two of them collide.
+fn scatter(edit rng: Rng, cast: [Frozen<Puppet>]) -> Stage? {
+  var rails = copy Rail.all[..]
+  while rails.size < cast.size { rails.push(Rail.all[rng.below(Rail.all.size)]) }
+  rng.shuffle(edit rails)
+
+  var stage = Stage.new()
+  for index, puppet in cast {
+    rail = rails[index]
+    pose = Pose {
+      rail,
+      left: rng.between(0, rail.length - puppet.width),
+      is_flipped: rng.below(2) == 1,
+    }
+
+    if not stage.add(Hung { puppet, pose }) { return none }
+  }
+
+  stage
+}
+
+// Hangs the cast evenly along the far rail, where the player can see what each one is.
+fn line_up(cast: [Frozen<Puppet>]) -> Stage {
+  room = Rail.far.length / cast.size
+  var stage = Stage.new()
+  for index, puppet in cast {
+    pose = Pose { rail: :far, left: index * room + (room - puppet.width) / 2 }
+    if not stage.add(Hung { puppet, pose }) { panic("{puppet.name} is too wide for the line-up") }
+  }
+
+  stage
+}
+
+// A puppet can only be found from the shadow that it adds to the others'. So each has to show most
+// of itself by one lamp, and at least a little by the other, to give away how far it shifts.
+fn is_fair(stage: Stage) -> Bool {
+  for index, hung in stage.puppets {
+    area = hung.puppet.area() * hung.pose.rail.scale.pow(2)
+    first = squares_shaded_only_by(stage, index, :first)
+    second = squares_shaded_only_by(stage, index, :second)
+    if max(first, second) * 3 < area * 2 or min(first, second) * 5 < area { return false }
+  }
+
+  true
+}
+
+fn squares_shaded_only_by(stage: Stage, index: Size, lamp: Lamp) -> Size {
+  var count = 0
+  for x in 0..screen_width {
+    for y in 0..screen_height {
+      if not shades(stage.puppets[index], lamp, x, y) { continue }
+      if stage.puppets.count(hung => shades(hung, lamp, x, y)) == 1 { count += 1 }
+    }
+  }
+
+  count
+}

@@ -1,0 +1,43 @@
+import ./helpers { bar, stage_of }
+
+test "every prop fits the line-up and the screen, and looks different when it's flipped" {
+  prop = props[each(0..props.size)]
+  lines = prop.drawing.lines()
+  expect lines[0].size <= 10 and (prop.lift + lines.size) * 3 <= screen_height
+  expect lines.any(line => line.bytes.reversed() != line.bytes)
+}
+
+test "a seed always gives the same puzzle, and another seed gives another" {
+  expect from_seed(7, 4) == from_seed(7, 4)
+  expect from_seed(7, 4) != from_seed(8, 4)
+}
+
+test "any seed gives different puppets in a row, and two different targets" (
+  seed: Int,
+  size: CastSize,
+) {
+  puzzle = from_seed(seed, size)
+  expect Set.of(puzzle.start.puppets.map(hung => hung.puppet.name)).size == size
+  expect puzzle.start.puppets.all(hung => hung.pose.rail == :far)
+  expect not puzzle.is_solved_by(puzzle.start)
+
+  var differences = 0
+  for x in 0..screen_width {
+    for y in 0..screen_height {
+      if puzzle.wants_dark(:first, x, y) != puzzle.wants_dark(:second, x, y) { differences += 1 }
+    }
+  }
+
+  expect differences > 0
+}
+
+test "an arrangement is unfair if a puppet is hidden by either lamp" {
+  // The bar on the near rail shades 13 to 27 by the first lamp, and just 0 and 1 by the second.
+  wide = bar(5, :near, 0)
+  expect not is_fair(stage_of([wide]))
+
+  // This one shades 28 to 42, and 2 to 16.
+  cover = bar(5, :near, 5)
+  expect is_fair(stage_of([cover, bar(4, :far, 20)]))
+  expect not is_fair(stage_of([cover, bar(4, :far, each(6, 30))]))
+}
