@@ -2,23 +2,31 @@
 // terminal.
 import ./game { Game, Move }
 import ./light { Lamp }
+import ./series { Number }
 import ./stage { Hung }
-import ./story
 
 pub type App {
+  pub readonly number: Number,
   pub readonly game: Game,
   // The puppet that the keys move.
   pub readonly picked: Size = 0,
   pub readonly lamp: Lamp = :first,
+  // The other puzzles that have been opened, as they were left.
+  set_aside: Map<Number, Frozen<Game>> = Map(),
 }
 
-pub fn App.new() -> App { App { game: Game.new(story.quarrel_and_embrace()) } }
+pub fn App.new(number: Number) -> App { App { number, game: Game.new(series.puzzle_at(number)) } }
+
+// Turns to the next puzzle for 1, or the one before for -1, if there is one.
+pub fn App.turn(edit self, step: Int) {
+  number = Number.of(@number.checked_add(step) else return) else return
+  @set_aside[@number] = Frozen.of(@game)
+  game =
+    @set_aside.swap_remove(number).map(kept => kept.value) else Game.new(series.puzzle_at(number))
+  self = App { number, game, set_aside: @set_aside }
+}
 
 pub fn App.picked_puppet(self) -> Hung { @game.stage.puppets[@picked] }
-
-pub fn App.scene_title(self, lamp: Lamp) -> Text {
-  if lamp is :first { "The quarrel" } else { "The embrace" }
-}
 
 // A number that no puppet has does nothing.
 pub fn App.pick(edit self, index: Size) {

@@ -4,6 +4,7 @@ import extra/tui { Frame, Style }
 import ./app { App }
 import ./cotton
 import ./light { Lamp, screen_width }
+import ./series
 import ./stage { Hung, Rail }
 
 const muted = Style { dim: true }
@@ -52,7 +53,12 @@ fn batten(index: Size, hung: Hung) -> Text {
 
 fn draw_score(edit frame: Frame, app: App, lamp: Lamp, top: Int) {
   column = if lamp is :first { 0 } else { 46 }
-  frame.put(column, top, app.scene_title(lamp), if lamp == app.lamp { lit } else { muted })
+  frame.put(
+    column,
+    top,
+    series.scene_title(app.number, lamp),
+    if lamp == app.lamp { lit } else { muted },
+  )
 
   tally = app.game.puzzle.tally(app.game.stage, lamp)
   if tally.missing == 0 and tally.stray == 0 {

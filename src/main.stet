@@ -7,10 +7,15 @@ import screen_io { ScreenIo }
 import terminal
 import extra/term_ui as ui
 import ./app { App }
+import ./series
 import ./view
 
 // Two Lamps, One Screen: hang shadow puppets so that two lamps cast two different scenes.
-data Options is cli.Cli {}
+data Options {
+  puzzle: series.Number = 1,  // start at this puzzle
+}
+
+Options is cli.Cli { puzzle as "--puzzle N" }
 
 // How long the program has to finish after a signal such as SIGTERM.
 const time_to_stop = 5s
@@ -31,8 +36,8 @@ fn run_on_screen(edit app: App) -> ui.Ending {
 }
 
 fn main() -> u8 {
-  _ = cli.read<Options>("two-lamps") catch e { return cli.report(e) }
-  var app = App.new()
+  options = cli.read<Options>("two-lamps") catch e { return cli.report(e) }
+  var app = App.new(options.puzzle)
   ending = run_on_screen(edit app) catch e {
     return io.report(1, "two-lamps: can't use the terminal: {e}")
   }

@@ -36,3 +36,15 @@ test "it says so if there's no terminal" {
   Terminal.attached = false
   expect main() == 1 and Log.lines.any(line => line.contains("can't use the terminal"))
 }
+
+test "--puzzle starts at a later puzzle" {
+  run_as_written()
+  Env.arguments = ["--puzzle", "12"]
+  Stdin.after(1s, "q")
+  expect main() == 0 and Stdout.out.contains("First lamp")
+}
+
+test "there's no puzzle 0" {
+  Env.arguments = ["--puzzle", "0"]
+  expect main() == 2
+}

@@ -1,4 +1,7 @@
+import ./game { Game }
 import ./helpers { bar, stage_of }
+import ./series
+import ./stage { Hung, Pose, Rail, Side }
 
 fn puzzle_of(start: Stage, answer: Stage) -> Puzzle {
   Puzzle.of(start, answer) else panic("it isn't a puzzle")
@@ -36,4 +39,63 @@ test "a puzzle can't start solved, or with the wrong puppets" {
   expect Puzzle.of(answer, answer) is none
   expect Puzzle.of(stage_of([bar(4, :far, 20)]), answer) is none
   expect Puzzle.of(Stage.new(), answer) is none
+}
+
+// Tries to bring a puppet to a pose with the player's moves, and says whether it got there.
+fn bring(edit game: Game, index: Size, goal: Pose) -> Bool {
+  for _ in 0..100 {
+    pose = game.stage.puppets[index].pose
+    if pose == goal { return true }
+    outcome = if pose.rail != goal.rail {
+      game.play(index, if Int(pose.rail) < Int(goal.rail) { :toward_lamps } else { :toward_screen })
+    } else if pose.left != goal.left {
+      game.play(index, :slide(if pose.left < goal.left { :right } else { :left }))
+    } else {
+      game.play(index, :flip)
+    }
+
+    if outcome is not :moved { return false }
+  }
+
+  false
+}
+
+// Slides the puppets that hang where `goal` should be until they're clear of it.
+fn clear_the_way(edit game: Game, index: Size, goal: Hung) {
+  for other in 0..game.stage.puppets.size {
+    for side in Side.all {
+      while other != index and is_in_way(game.stage.puppets[other], goal) {
+        if game.play(other, :slide(side)) is not :moved { break }
+      }
+    }
+  }
+}
+
+fn is_in_way(hung: Hung, goal: Hung) -> Bool {
+  hung.pose.rail == goal.pose.rail
+    and hung.pose.left < goal.right()
+    and goal.pose.left < hung.right()
+}
+
+// Plays as someone who knows the answer would, filling the rails from the lamps outward.
+fn can_be_won(number: series.Number) -> Bool {
+  var game = Game.new(series.puzzle_at(number))
+  answer = copy game.puzzle.answer.puppets
+  for rail in reverse Rail.all {
+    for index, goal in answer {
+      if goal.pose.rail != rail { continue }
+      clear_the_way(edit game, index, goal)
+      _ = bring(edit game, index, goal.pose)
+    }
+  }
+
+  game.is_won()
+}
+
+test "the first generated puzzles can be won with the player's moves" {
+  expect can_be_won(each(2..=60))
+}
+
+test "so can any later one" (number: series.Number) {
+  if number > 1 { expect can_be_won(number) }
 }

@@ -48,4 +48,6 @@ fn handle_keys(edit app: App) {
   }
 
   if ui.is_pressed(:char(' ')) { app.switch_lamp() }
+  if ui.is_pressed(:char('n')) { app.turn(1) }
+  if ui.is_pressed(:char('p')) { app.turn(-1) }
 }

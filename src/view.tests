@@ -11,8 +11,8 @@ const left = "\x1b[D"
 
 type Player { app: App, session: ui.Session }
 
-fn Player.new(size: (Int, Int) = (80, 24)) -> Player {
-  var player = Player { app: App.new(), session: ui.Session.new(size) }
+fn Player.new(size: (Int, Int) = (80, 24), number: Int = 1) -> Player {
+  var player = Player { app: App.new(number), session: ui.Session.new(size) }
   _ = player.press("")
   player
 }
@@ -104,4 +104,20 @@ test "the quarrel and the embrace can be won from the keyboard" {
   var player = Player.new()
   expect player.press(story_solution).text().count("✓ matched") == 2
   expect player.app.game.is_won()
+}
+
+test "a puzzle is as it was left when the player comes back to it" {
+  var player = Player.new()
+  story = player.press("2f{down}1").text()
+  second = player.press("5n{down}").text()
+  expect second.contains("First lamp") and player.app.game.stage.puppets.size == 3
+  expect player.press("p").text() == story
+  expect player.press("n").text() == second
+}
+
+test "there's no puzzle before the first, or after the last number" {
+  (number, key) = each((1, "p"), (Int.max_value(), "n"))
+  var player = Player.new(number: number)
+  _ = player.press(key)
+  expect player.app.number == number
 }
