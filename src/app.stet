@@ -5,12 +5,16 @@ import ./light { Lamp }
 import ./series { Number }
 import ./stage { Hung }
 
+// An answer to the last key, which is shown until the next.
+pub type Notice = no_room | already_won
+
 pub type App {
   pub readonly number: Number,
   pub readonly game: Game,
   // The puppet that the keys move.
   pub readonly picked: Size = 0,
   pub readonly lamp: Lamp = :first,
+  pub readonly notice: Notice? = none,
   // The other puzzles that have been opened, as they were left.
   set_aside: Map<Number, Frozen<Game>> = Map(),
 }
@@ -40,4 +44,12 @@ pub fn App.pick_next(edit self, step: Int) {
 
 pub fn App.switch_lamp(edit self) { @lamp = @lamp.other() }
 
-pub fn App.play(edit self, move: Move) { _ = @game.play(@picked, move) }
+pub fn App.play(edit self, move: Move) {
+  @notice = match @game.play(@picked, move) {
+    :moved => none
+    :no_room => :no_room
+    :already_won => :already_won
+  }
+}
+
+pub fn App.dismiss_notice(edit self) { @notice = none }

@@ -62,3 +62,14 @@ pub fn is_dark(stage: Stage, lamp: Lamp, x: Int, y: Int) -> Bool {
 
   stage.puppets.any(hung => shades(hung, lamp, x, y))
 }
+
+// A shadow can fall above the screen or beside it.
+pub fn reaches_screen(hung: Hung, lamp: Lamp) -> Bool {
+  for x in 0..screen_width {
+    for y in 0..screen_height {
+      if shades(hung, lamp, x, y) { return true }
+    }
+  }
+
+  false
+}

@@ -3,6 +3,7 @@ import extra/term_ui as ui
 import ./app { App }
 import ./backstage
 import ./cotton
+import ./sidebar
 
 const columns = 80
 const rows = 24
@@ -28,11 +29,17 @@ fn theater(app: App, padding: (Size, Size)) {
     ui.canvas(height: :fixed(rows), (edit frame) => {
       cotton.draw(edit frame, app)
       backstage.draw(edit frame, app, top: cotton.cotton_rows)
+      sidebar.draw(edit frame, app)
     })
   })
 }
 
 fn handle_keys(edit app: App) {
+  ui.intercept_keys(_ => {
+    app.dismiss_notice()
+    false
+  })
+
   if ui.is_pressed(:left) { app.play(:slide(:left)) }
   if ui.is_pressed(:right) { app.play(:slide(:right)) }
   if ui.is_pressed(:left, mods: :shift) or ui.is_pressed(:char(',')) { app.play(:stride(:left)) }

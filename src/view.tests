@@ -94,7 +94,7 @@ test "the rails, the lamps and both scores are below the screen" {
     "[      5 tree      ][  3  ]───────────[    1 woman     ]──── far    ×1 shift 1",
     "The quarrel    ──────[ 2 man  ]────────────── The embrace    middle ×2 shift 7",
     "█ 245 missing       ──────────[ 4 ]─────      █ 327 missing  near   ×3 shift 13",
-    `█ 362 stray            \☼/         ○          █ 350 stray`,
+    `█ 362 stray            \☼/         ○          █ 350 stray    n p puzzle  q quit`,
   ]
 
   expect player.press(" ").text().contains(`○         \☼/`)
@@ -120,4 +120,42 @@ test "there's no puzzle before the first, or after the last number" {
   var player = Player.new(number: number)
   _ = player.press(key)
   expect player.app.number == number
+}
+
+// The words in the sidebar's five lines of status, joined again.
+fn status(frame: Frame) -> Text {
+  var words = List<Text>()
+  for line in frame.text().lines()[9..14] {
+    for word in line.replace("▀", " ").words() { words.push(word) }
+  }
+
+  words.join(" ")
+}
+
+test "the sidebar says how things stand" {
+  (keys, words) = each(
+    ("", "Cover the missing shadow, with none astray, by both lamps at once."),
+    (up, "There's no room for the woman that way."),
+    ("3{down}", "By this lamp, the bolt's shadow misses the screen."),
+    ("3{down}{down}{down} ", "By this lamp, the bolt's shadow misses the screen."),
+    (story_solution, "Bravo! Both scenes are right. Press n for the next puzzle."),
+    ("{story_solution}f", "This one is won. Press n for the next puzzle."),
+  )
+  var player = Player.new()
+  expect status(player.press(keys)) == words
+}
+
+test "it points to the other lamp when only this one's scene is right" {
+  // A square too far to the right, the bolt is still inside the heart by the second lamp.
+  var player = Player.new()
+  _ = player.press(story_solution.replace("1{up}", "1{up}3{right}"))
+  expect status(player.press(" ")) == "This scene is right. Now look by the other lamp."
+  expect status(player.press(" ")).starts_with("Cover") and not player.app.game.is_won()
+}
+
+test "the sidebar lists the cast, and points to the puppet that's picked" {
+  var player = Player.new()
+  text = player.press("4").text()
+  expect text.contains("Puzzle 1") and text.contains(" 1 woman    far")
+  expect text.contains("▸4 heart    middle")
 }

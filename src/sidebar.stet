@@ -1,0 +1,65 @@
+// Draws what's beside the cotton: the cast, a few words on how things stand, and the keys.
+import extra/tui { Frame, Run, Style }
+import ./app { App, Notice }
+import ./light { screen_width }
+import ./puzzle { Tally }
+
+const left = screen_width + 1
+const width = 19
+
+const keys: List<Text> = [
+  "←→ slide  , . by 5",
+  "↑↓ rail   f flip",
+  "Tab next puppet",
+  "Space other lamp",
+]
+
+pub fn draw(edit frame: Frame, app: App) {
+  frame.put(left, 0, "Puzzle {app.number}", Style { bold: true })
+  for index, hung in app.game.stage.puppets {
+    pointer = if index == app.picked { "▸" } else { " " }
+    style = if index == app.picked { Style { color: :yellow, bold: true } } else { Style {} }
+    frame.put(
+      left,
+      2 + index,
+      "{pointer}{index + 1} {hung.puppet.name.pad_end(8)} {hung.pose.rail.name}",
+      style,
+    )
+  }
+
+  for row, line in tui.wrap([status(app)], width) { frame.put_row(left, 9 + row, line) }
+  for row, line in keys { frame.put(left, 14 + row, line, Style { dim: true }) }
+  frame.put(left, 23, "n p puzzle  q quit", Style { dim: true })
+}
+
+// Each of these has to fit in five lines.
+fn status(app: App) -> Run {
+  name = app.picked_puppet().puppet.name
+  if app.notice is some(notice) {
+    return Run { text: notice_text(notice, name), style: Style { color: :cyan } }
+  }
+
+  if app.game.is_won() {
+    return Run {
+      text: "Bravo! Both scenes are right. Press n for the next puzzle.",
+      style: Style { color: :green, bold: true },
+    }
+  }
+
+  text = if not light.reaches_screen(app.picked_puppet(), app.lamp) {
+    "By this lamp, the {name}'s shadow misses the screen."
+  } else if app.game.puzzle.tally(app.game.stage, app.lamp) == Tally {} {
+    "This scene is right. Now look by the other lamp."
+  } else {
+    "Cover the missing shadow, with none astray, by both lamps at once."
+  }
+
+  Run { text }
+}
+
+fn notice_text(notice: Notice, name: Str) -> Text {
+  match notice {
+    :no_room => "There's no room for the {name} that way."
+    :already_won => "This one is won. Press n for the next puzzle."
+  }
+}
