@@ -6,7 +6,7 @@ import ./series { Number }
 import ./stage { Hung }
 
 // An answer to the last key, which is shown until the next.
-pub type Notice = no_room | already_won
+pub type Notice = no_room | already_won | nothing_to_undo
 
 pub type App {
   pub readonly number: Number,
@@ -51,5 +51,11 @@ pub fn App.play(edit self, move: Move) {
     :already_won => :already_won
   }
 }
+
+pub fn App.undo(edit self) {
+  if not @game.undo() { @notice = :nothing_to_undo }
+}
+
+pub fn App.restart(edit self) { @game.restart() }
 
 pub fn App.dismiss_notice(edit self) { @notice = none }

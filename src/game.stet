@@ -2,9 +2,14 @@
 import ./puzzle { Puzzle, has_same_puppets }
 import ./stage { Hung, Rail, Side, Stage, moves_only }
 
-pub type Game { pub readonly puzzle: Frozen<Puzzle>, pub readonly stage: Stage }
+pub type Game {
+  pub readonly puzzle: Frozen<Puzzle>,
+  pub readonly stage: Stage,
+  past: List<Frozen<Stage>> = [],
+}
   // No puppet is ever lost, added or swapped for another.
   claim has_same_puppets(@stage, @puzzle.start)
+  claim every earlier in @past { has_same_puppets(earlier.value, @puzzle.start) }
 
 pub fn Game.new(take puzzle: Puzzle) -> Game {
   Game { stage: puzzle.start, puzzle: Frozen.of(puzzle) }
@@ -26,12 +31,27 @@ pub fn Game.play(edit self, index: Size, move: Move) -> Outcome {
   claim moves_only(index, old @stage.puppets, @stage.puppets)
   claim result is :moved or @stage == old @stage
   claim @puzzle == old @puzzle
+  claim @past == if result is :moved { old @past + [Frozen.of(old @stage)] } else { old @past }
 
   if @is_won() { return :already_won }
   var next = @stage
   if not apply(edit next, index, move) { return :no_room }
-  @stage = next
+  @past.push(Frozen.of(replace(edit @stage, next)))
   :moved
+}
+
+// Takes back the last move or restart, or returns false if there's none.
+pub fn Game.undo(edit self) -> Bool {
+  claim result == not (old @past).is_empty()
+  claim if result { old @past == @past + [Frozen.of(@stage)] } else { self == old self }
+
+  earlier = @past.pop() else return false
+  @stage = earlier.value
+  true
+}
+
+pub fn Game.restart(edit self) {
+  if @stage != @puzzle.start { @past.push(Frozen.of(replace(edit @stage, @puzzle.start))) }
 }
 
 fn apply(edit stage: Stage, index: Size, move: Move) -> Bool {

@@ -38,3 +38,14 @@ test "a puppet stops at the next rail if there's room" {
   expect game.play(1, :toward_lamps) == :moved
   expect game.play(1, :toward_screen) == :moved and game.stage.puppets[1].pose.rail == :middle
 }
+
+test "undo goes back through every move that was made, and no others" (moves: List<(Bool, Move)>) {
+  var game = new_game(), seen = List<Stage>()
+  for (is_second, move) in moves {
+    before = game.stage
+    if game.play(if is_second { 1 } else { 0 }, move) is :moved { seen.push(before) }
+  }
+
+  for stage in reverse seen { expect game.undo() and game.stage == stage }
+  expect not game.undo()
+}

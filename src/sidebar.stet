@@ -12,6 +12,7 @@ const keys: List<Text> = [
   "↑↓ rail   f flip",
   "Tab next puppet",
   "Space other lamp",
+  "u undo    r restart",
 ]
 
 pub fn draw(edit frame: Frame, app: App) {
@@ -60,6 +61,7 @@ fn status(app: App) -> Run {
 fn notice_text(notice: Notice, name: Str) -> Text {
   match notice {
     :no_room => "There's no room for the {name} that way."
-    :already_won => "This one is won. Press n for the next puzzle."
+    :already_won => "This one is won. Press n for the next puzzle, or r to play it again."
+    :nothing_to_undo => "There's nothing to undo."
   }
 }

@@ -47,6 +47,8 @@ fn handle_keys(edit app: App) {
   if ui.is_pressed(:up) { app.play(:toward_screen) }
   if ui.is_pressed(:down) { app.play(:toward_lamps) }
   if ui.is_pressed(:char('f')) { app.play(:flip) }
+  if ui.is_pressed(:char('u')) { app.undo() }
+  if ui.is_pressed(:char('r')) { app.restart() }
 
   if ui.is_pressed(:tab) { app.pick_next(1) }
   if ui.is_pressed(:tab, mods: :shift) { app.pick_next(-1) }

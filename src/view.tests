@@ -139,7 +139,8 @@ test "the sidebar says how things stand" {
     ("3{down}", "By this lamp, the bolt's shadow misses the screen."),
     ("3{down}{down}{down} ", "By this lamp, the bolt's shadow misses the screen."),
     (story_solution, "Bravo! Both scenes are right. Press n for the next puzzle."),
-    ("{story_solution}f", "This one is won. Press n for the next puzzle."),
+    ("{story_solution}f", "This one is won. Press n for the next puzzle, or r to play it again."),
+    ("fuu", "There's nothing to undo."),
   )
   var player = Player.new()
   expect status(player.press(keys)) == words
@@ -158,4 +159,13 @@ test "the sidebar lists the cast, and points to the puppet that's picked" {
   text = player.press("4").text()
   expect text.contains("Puzzle 1") and text.contains(" 1 woman    far")
   expect text.contains("▸4 heart    middle")
+}
+
+test "a won puzzle can be restarted, and a restart can be undone" {
+  var player = Player.new()
+  at_first = player.press("2").text()
+  _ = player.press(story_solution)
+  expect player.press("rr").text() == at_first
+  _ = player.press("u")
+  expect player.app.game.is_won()
 }
