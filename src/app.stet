@@ -8,12 +8,20 @@ import ./stage { Hung }
 // An answer to the last key, which is shown until the next.
 pub type Notice = no_room | already_won | nothing_to_undo
 
+// What the screen shows of the shadow and its target.
+pub table Look | caption: Str {
+  compared     | "shadow and target"
+  target       | "the target alone"
+  shadow       | "your shadow alone"
+}
+
 pub type App {
   pub readonly number: Number,
   pub readonly game: Game,
   // The puppet that the keys move.
   pub readonly picked: Size = 0,
   pub readonly lamp: Lamp = :first,
+  pub readonly look: Look = :compared,
   pub readonly notice: Notice? = none,
   // The other puzzles that have been opened, as they were left.
   set_aside: Map<Number, Frozen<Game>> = Map(),
@@ -43,6 +51,8 @@ pub fn App.pick_next(edit self, step: Int) {
 }
 
 pub fn App.switch_lamp(edit self) { @lamp = @lamp.other() }
+
+pub fn App.next_look(edit self) { @look = Look.all[(Int(@look) + 1) % Look.all.size] }
 
 pub fn App.play(edit self, move: Move) {
   @notice = match @game.play(@picked, move) {

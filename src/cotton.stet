@@ -3,6 +3,7 @@ import extra/tui { Color, Frame, Style }
 import ./app { App }
 import ./light { Lamp, screen_height, screen_width, shades }
 import ./puzzle { Mark }
+import ./stage { Hung }
 
 pub const cotton_rows = screen_height / 2
 
@@ -19,12 +20,13 @@ pub table color_of(mark: Mark, is_picked: Bool, lamp: Lamp) -> Color {
 }
 
 pub fn draw(edit frame: Frame, app: App) {
-  picked = app.picked_puppet()
+  is_plain = app.look is :target or app.game.is_won()
+  highlighted = if is_plain { none } else { some(app.picked_puppet()) }
   for row in 0..cotton_rows {
     top = screen_height - 1 - 2 * row
     for x in 0..screen_width {
-      upper = color_of(mark_at(app, x, top), shades(picked, app.lamp, x, top), app.lamp)
-      lower = color_of(mark_at(app, x, top - 1), shades(picked, app.lamp, x, top - 1), app.lamp)
+      upper = color_at(app, highlighted, x, top)
+      lower = color_at(app, highlighted, x, top - 1)
 
       // Some fonts leave a seam around a block, so a cell of one color is all background.
       frame.put(x, row, if upper == lower { " " } else { "▀" }, Style {
@@ -36,5 +38,15 @@ pub fn draw(edit frame: Frame, app: App) {
 }
 
 fn mark_at(app: App, x: Int, y: Int) -> Mark {
-  app.game.puzzle.mark(app.game.stage, app.lamp, x, y)
+  mark = app.game.puzzle.mark(app.game.stage, app.lamp, x, y)
+  match app.look {
+    :compared => mark
+    :target => if mark is :shadow | :missing { :shadow } else { :light }
+    :shadow => if mark is :shadow | :stray { :shadow } else { :light }
+  }
+}
+
+fn color_at(app: App, highlighted: Hung?, x: Int, y: Int) -> Color {
+  is_picked = highlighted is some(hung) and shades(hung, app.lamp, x, y)
+  color_of(mark_at(app, x, y), is_picked, app.lamp)
 }

@@ -13,10 +13,12 @@ const keys: List<Text> = [
   "Tab next puppet",
   "Space other lamp",
   "u undo    r restart",
+  "v view",
 ]
 
 pub fn draw(edit frame: Frame, app: App) {
   frame.put(left, 0, "Puzzle {app.number}", Style { bold: true })
+  frame.put(left, 1, app.look.caption, Style { dim: true })
   for index, hung in app.game.stage.puppets {
     pointer = if index == app.picked { "▸" } else { " " }
     style = if index == app.picked { Style { color: :yellow, bold: true } } else { Style {} }

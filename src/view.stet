@@ -8,6 +8,9 @@ import ./sidebar
 const columns = 80
 const rows = 24
 
+// Once a puzzle is won, the lamps take turns for this long each.
+const scene_time = 2s
+
 // This runs again after every key or timer, so change the state only inside a handler.
 pub fn show(edit app: App) {
   ui.with_size((width, height) => {
@@ -18,6 +21,7 @@ pub fn show(edit app: App) {
     } else {
       theater(app, padding: ((width - columns) / 2, (height - rows) / 2))
       handle_keys(edit app)
+      if app.game.is_won() and ui.every("scenes", scene_time) { app.switch_lamp() }
     }
   })
 
@@ -57,6 +61,7 @@ fn handle_keys(edit app: App) {
   }
 
   if ui.is_pressed(:char(' ')) { app.switch_lamp() }
+  if ui.is_pressed(:char('v')) { app.next_look() }
   if ui.is_pressed(:char('n')) { app.turn(1) }
   if ui.is_pressed(:char('p')) { app.turn(-1) }
 }

@@ -169,3 +169,34 @@ test "a won puzzle can be restarted, and a restart can be undone" {
   _ = player.press("u")
   expect player.app.game.is_won()
 }
+
+test "v shows the target alone, then the shadow alone, and then the marks again" {
+  var player = Player.new()
+  marked = squares(player.press(" "))
+  target = squares(player.press("v"))
+  shadow = squares(player.press("v"))
+  expect squares(player.press("v")) == marked
+
+  game = player.app.game
+  for row in 0..40 {
+    for x in 0..60 {
+      wanted = game.puzzle.wants_dark(:second, x, 39 - row)
+      cast = light.is_dark(game.stage, :second, x, 39 - row)
+      expect target[row][x] == :numbered(if wanted { 233 } else { 224 })
+      expect mark_shown(shadow[row][x]) == if cast { Mark.shadow } else { Mark.light }
+    }
+  }
+}
+
+test "the lamps take turns once the puzzle is won, and not before" {
+  var player = Player.new()
+  player.session.advance(3s)
+  quarrel = squares(player.press("v"))
+  expect squares(player.press("vv{story_solution}")) == quarrel
+
+  for lamp in [Lamp.second, Lamp.first, Lamp.second] {
+    player.session.advance(2s)
+    _ = player.press("")
+    expect player.app.lamp == lamp
+  }
+}
