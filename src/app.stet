@@ -3,10 +3,10 @@
 import ./game { Game, Move }
 import ./light { Lamp }
 import ./series { Number }
-import ./stage { Hung }
+import ./stage { Hung, Rail }
 
 // An answer to the last key, which is shown until the next.
-pub type Notice = no_room | already_won | nothing_to_undo
+pub type Notice = no_room | already_won | nothing_to_undo | hint(Rail)
 
 // What the screen shows of the shadow and its target.
 pub table Look | caption: Str {
@@ -67,5 +67,7 @@ pub fn App.undo(edit self) {
 }
 
 pub fn App.restart(edit self) { @game.restart() }
+
+pub fn App.ask_for_hint(edit self) { @notice = :hint(@game.puzzle.hint(@picked)) }
 
 pub fn App.dismiss_notice(edit self) { @notice = none }

@@ -1,6 +1,6 @@
 // A pair of targets, and how an arrangement is judged against them.
 import ./light { Lamp, is_dark, screen_height, screen_width }
-import ./stage { Stage }
+import ./stage { Rail, Stage }
 
 // The targets are the shadows of `answer`, which the player never sees.
 pub type Puzzle { pub readonly start: Stage, answer: Stage }
@@ -70,6 +70,9 @@ pub fn Puzzle.is_solved_by(self, stage: Stage) -> Bool {
 }
 
 pub fn Puzzle.wants_dark(self, lamp: Lamp, x: Int, y: Int) -> Bool { is_dark(@answer, lamp, x, y) }
+
+// The rail that a puppet hangs on in the hidden arrangement.
+pub fn Puzzle.hint(self, index: Size) -> Rail { @answer.puppets[index].pose.rail }
 
 // How a square compares with the target. The first two are right.
 pub type Mark = light | shadow | missing | stray

@@ -13,7 +13,7 @@ const keys: List<Text> = [
   "Tab next puppet",
   "Space other lamp",
   "u undo    r restart",
-  "v view",
+  "v view    h hint",
 ]
 
 pub fn draw(edit frame: Frame, app: App) {
@@ -65,5 +65,6 @@ fn notice_text(notice: Notice, name: Str) -> Text {
     :no_room => "There's no room for the {name} that way."
     :already_won => "This one is won. Press n for the next puzzle, or r to play it again."
     :nothing_to_undo => "There's nothing to undo."
+    :hint(rail) => "Try the {name} on the {rail.name} rail."
   }
 }

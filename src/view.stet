@@ -53,6 +53,7 @@ fn handle_keys(edit app: App) {
   if ui.is_pressed(:char('f')) { app.play(:flip) }
   if ui.is_pressed(:char('u')) { app.undo() }
   if ui.is_pressed(:char('r')) { app.restart() }
+  if ui.is_pressed(:char('h')) { app.ask_for_hint() }
 
   if ui.is_pressed(:tab) { app.pick_next(1) }
   if ui.is_pressed(:tab, mods: :shift) { app.pick_next(-1) }

@@ -140,6 +140,8 @@ test "the sidebar says how things stand" {
     ("3{down}{down}{down} ", "By this lamp, the bolt's shadow misses the screen."),
     (story_solution, "Bravo! Both scenes are right. Press n for the next puzzle."),
     ("{story_solution}f", "This one is won. Press n for the next puzzle, or r to play it again."),
+    ("4h", "Try the heart on the near rail."),
+    ("4h\th", "Try the tree on the far rail."),
     ("fuu", "There's nothing to undo."),
   )
   var player = Player.new()
