@@ -1,5 +1,6 @@
 // Draws what's behind the cotton, as seen from above: the rails, and then the lamps. Each lamp's
 // score is in the corner on its side.
+import colors { ColorSupport }
 import extra/tui { Frame, Style }
 import ./app { App }
 import ./cotton
@@ -11,7 +12,7 @@ const muted = Style { dim: true }
 const lit = Style { color: :yellow, bold: true }
 
 // It takes four rows, starting at `top`.
-pub fn draw(edit frame: Frame, app: App, top: Int) {
+pub fn draw(edit frame: Frame, app: App, palette: ColorSupport, top: Int) {
   for rail in Rail.all {
     row = top + Int(rail)
     frame.put(left_end(rail), row, "─".repeat(rail.length), muted)
@@ -37,7 +38,7 @@ pub fn draw(edit frame: Frame, app: App, top: Int) {
       frame.put(column, top + 3, " ○ ", muted)
     }
 
-    draw_score(edit frame, app, lamp, top + 1)
+    draw_score(edit frame, app, palette, lamp, top + 1)
   }
 }
 
@@ -51,7 +52,7 @@ fn batten(index: Size, hung: Hung) -> Text {
   "[{label.pad_start((room + label.size) / 2).pad_end(room)}]"
 }
 
-fn draw_score(edit frame: Frame, app: App, lamp: Lamp, top: Int) {
+fn draw_score(edit frame: Frame, app: App, palette: ColorSupport, lamp: Lamp, top: Int) {
   column = if lamp is :first { 0 } else { 46 }
   frame.put(
     column,
@@ -65,8 +66,8 @@ fn draw_score(edit frame: Frame, app: App, lamp: Lamp, top: Int) {
     return frame.put(column, top + 1, "✓ matched", Style { color: :green, bold: true })
   }
 
-  frame.put(column, top + 1, "█", Style { color: cotton.color_of(:missing, false, lamp) })
+  frame.put_row(column, top + 1, [cotton.swatch(:missing, palette)])
   frame.put(column + 2, top + 1, "{tally.missing} missing", Style {})
-  frame.put(column, top + 2, "█", Style { color: cotton.color_of(:stray, false, lamp) })
+  frame.put_row(column, top + 2, [cotton.swatch(:stray, palette)])
   frame.put(column + 2, top + 2, "{tally.stray} stray", Style {})
 }

@@ -1,5 +1,6 @@
 // Draws the cotton screen. A terminal's cell holds two of its squares, one above the other.
-import extra/tui { Color, Frame, Style }
+import colors { ColorSupport }
+import extra/tui { Color, Frame, Run, Style }
 import ./app { App }
 import ./light { Lamp, screen_height, screen_width, shades }
 import ./puzzle { Mark }
@@ -7,9 +8,54 @@ import ./stage { Hung }
 
 pub const cotton_rows = screen_height / 2
 
+// `is_picked` says that the picked puppet shades it.
+data Square { mark: Mark, is_picked: Bool = false }
+
+pub fn draw(edit frame: Frame, app: App, palette: ColorSupport) {
+  is_plain = app.look is :target or app.game.is_won()
+  highlighted = if is_plain { none } else { some(app.picked_puppet()) }
+  for row in 0..cotton_rows {
+    top = screen_height - 1 - 2 * row
+    for x in 0..screen_width {
+      upper = square_at(app, highlighted, x, top)
+      lower = square_at(app, highlighted, x, top - 1)
+      run = cell(upper, lower, app.lamp, palette)
+      frame.put(x, row, run.text, run.style)
+    }
+  }
+}
+
+// One cell with this mark, for a legend.
+pub fn swatch(mark: Mark, palette: ColorSupport) -> Run {
+  cell(Square { mark }, Square { mark }, :first, palette)
+}
+
+fn square_at(app: App, highlighted: Hung?, x: Int, y: Int) -> Square {
+  compared = app.game.puzzle.mark(app.game.stage, app.lamp, x, y)
+  mark: Mark = match app.look {
+    :compared => compared
+    :target => if compared is :shadow | :missing { :shadow } else { :light }
+    :shadow => if compared is :shadow | :stray { :shadow } else { :light }
+  }
+
+  Square { mark, is_picked: highlighted is some(hung) and shades(hung, app.lamp, x, y) }
+}
+
+fn cell(upper: Square, lower: Square, lamp: Lamp, palette: ColorSupport) -> Run {
+  (color, background) = match palette {
+    :plain | :no_color => return Run { text: glyph(upper.mark, lower.mark) }
+    :ansi16 => (basic_color(upper.mark, upper.is_picked), basic_color(lower.mark, lower.is_picked))
+    :ansi256 | :true_color =>
+      (rich_color(upper.mark, upper.is_picked, lamp), rich_color(lower.mark, lower.is_picked, lamp))
+  }
+
+  // Some fonts leave a seam around a block, so a cell of one color is all background.
+  Run { text: if color == background { " " } else { "▀" }, style: Style { color, background } }
+}
+
 // The picked puppet's shadow is lighter than the others. Blue and red are easy to tell apart for
 // most people who are color-blind.
-pub table color_of(mark: Mark, is_picked: Bool, lamp: Lamp) -> Color {
+table rich_color(mark: Mark, is_picked: Bool, lamp: Lamp) -> Color {
   :light   | _     | :first  => :numbered(223)
   :light   | _     | :second => :numbered(224)
   :shadow  | false | _       => :numbered(233)
@@ -19,34 +65,26 @@ pub table color_of(mark: Mark, is_picked: Bool, lamp: Lamp) -> Color {
   :stray   | true  | _       => :numbered(202)
 }
 
-pub fn draw(edit frame: Frame, app: App) {
-  is_plain = app.look is :target or app.game.is_won()
-  highlighted = if is_plain { none } else { some(app.picked_puppet()) }
-  for row in 0..cotton_rows {
-    top = screen_height - 1 - 2 * row
-    for x in 0..screen_width {
-      upper = color_at(app, highlighted, x, top)
-      lower = color_at(app, highlighted, x, top - 1)
-
-      // Some fonts leave a seam around a block, so a cell of one color is all background.
-      frame.put(x, row, if upper == lower { " " } else { "▀" }, Style {
-        color: upper,
-        background: lower,
-      })
-    }
-  }
+// Rounding the colors above to the nearest of 16 would make the cotton as red as stray shadow.
+table basic_color(mark: Mark, is_picked: Bool) -> Color {
+  :light   | _     => :white
+  :shadow  | false => :black
+  :shadow  | true  => :numbered(8)
+  :missing | _     => :blue
+  :stray   | false => :red
+  :stray   | true  => :magenta
 }
 
-fn mark_at(app: App, x: Int, y: Int) -> Mark {
-  mark = app.game.puzzle.mark(app.game.stage, app.lamp, x, y)
-  match app.look {
-    :compared => mark
-    :target => if mark is :shadow | :missing { :shadow } else { :light }
-    :shadow => if mark is :shadow | :stray { :shadow } else { :light }
-  }
-}
-
-fn color_at(app: App, highlighted: Hung?, x: Int, y: Int) -> Color {
-  is_picked = highlighted is some(hung) and shades(hung, app.lamp, x, y)
-  color_of(mark_at(app, x, y), is_picked, app.lamp)
+// Without colors, a wrong square marks its whole cell.
+table glyph(upper: Mark, lower: Mark) -> Str {
+  :missing | :stray   => "*"
+  :stray   | :missing => "*"
+  :missing | _        => "░"
+  _        | :missing => "░"
+  :stray   | _        => "x"
+  _        | :stray   => "x"
+  :shadow  | :shadow  => "█"
+  :shadow  | :light   => "▀"
+  :light   | :shadow  => "▄"
+  :light   | :light   => " "
 }

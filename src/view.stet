@@ -1,4 +1,5 @@
 // Where things go on the terminal, and what each key does.
+import colors { ColorSupport }
 import extra/term_ui as ui
 import ./app { App }
 import ./backstage
@@ -12,14 +13,14 @@ const rows = 24
 const scene_time = 2s
 
 // This runs again after every key or timer, so change the state only inside a handler.
-pub fn show(edit app: App) {
+pub fn show(edit app: App, palette: ColorSupport) {
   ui.with_size((width, height) => {
     if width < columns or height < rows {
       ui.text(
         "The theater needs a window of {columns} by {rows}. Make this one larger, or press q to quit."
       )
     } else {
-      theater(app, padding: ((width - columns) / 2, (height - rows) / 2))
+      theater(app, palette, padding: ((width - columns) / 2, (height - rows) / 2))
       handle_keys(edit app)
       if app.game.is_won() and ui.every("scenes", scene_time) { app.switch_lamp() }
     }
@@ -28,11 +29,11 @@ pub fn show(edit app: App) {
   if ui.is_pressed(:char('q')) { ui.quit() }
 }
 
-fn theater(app: App, padding: (Size, Size)) {
+fn theater(app: App, palette: ColorSupport, padding: (Size, Size)) {
   ui.row(padding: padding, () => {
     ui.canvas(height: :fixed(rows), (edit frame) => {
-      cotton.draw(edit frame, app)
-      backstage.draw(edit frame, app, top: cotton.cotton_rows)
+      cotton.draw(edit frame, app, palette)
+      backstage.draw(edit frame, app, palette, top: cotton.cotton_rows)
       sidebar.draw(edit frame, app)
     })
   })

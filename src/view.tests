@@ -9,7 +9,7 @@ const down = "\x1b[B"
 const right = "\x1b[C"
 const left = "\x1b[D"
 
-type Player { app: App, session: ui.Session }
+type Player { app: App, session: ui.Session, palette: ColorSupport = :ansi256 }
 
 fn Player.new(size: (Int, Int) = (80, 24), number: Int = 1) -> Player {
   var player = Player { app: App.new(number), session: ui.Session.new(size) }
@@ -19,7 +19,7 @@ fn Player.new(size: (Int, Int) = (80, 24), number: Int = 1) -> Player {
 
 fn Player.press(edit self, keys: Str) -> Frame {
   @session.send_keys(keys)
-  @session.render((edit provider) => with ui.View = edit provider { show(edit @app) })
+  @session.render((edit provider) => with ui.View = edit provider { show(edit @app, @palette) })
 }
 
 // The colors of the cotton's squares as a player sees them, by rows from the top.
@@ -45,12 +45,17 @@ table mark_shown(color: Color) -> Mark? {
   :numbered(233) or :numbered(240) => :shadow
   :numbered(33)                    => :missing
   :numbered(124) or :numbered(202) => :stray
+  :white                           => :light
+  :black or :numbered(8)           => :shadow
+  :blue                            => :missing
+  :red or :magenta                 => :stray
   else                             => none
 }
 
 test "every square is drawn in the color of its mark, by either lamp" {
   (keys, lamp) = each(("", Lamp.first), (" ", Lamp.second), ("  2{down}f", Lamp.first))
   var player = Player.new()
+  player.palette = each(:ansi16, :ansi256, :true_color)
   frame = player.press(keys)
   game = player.app.game
   for row, line in squares(frame) {
@@ -93,8 +98,8 @@ test "the rails, the lamps and both scores are below the screen" {
   expect player.press("2f{down}4{down}").text().lines()[20..].map(line => line.trim_end()) == [
     "[      5 tree      ][  3  ]───────────[    1 woman     ]──── far    ×1 shift 1",
     "The quarrel    ──────[ 2 man  ]────────────── The embrace    middle ×2 shift 7",
-    "█ 245 missing       ──────────[ 4 ]─────      █ 327 missing  near   ×3 shift 13",
-    `█ 362 stray            \☼/         ○          █ 350 stray    n p puzzle  q quit`,
+    "  245 missing       ──────────[ 4 ]─────        327 missing  near   ×3 shift 13",
+    `  362 stray            \☼/         ○            350 stray    n p puzzle  q quit`,
   ]
 
   expect player.press(" ").text().contains(`○         \☼/`)
@@ -200,5 +205,21 @@ test "the lamps take turns once the puzzle is won, and not before" {
     player.session.advance(2s)
     _ = player.press("")
     expect player.app.lamp == lamp
+  }
+}
+
+test "without colors, missing and stray shadow have different glyphs" {
+  var player = Player.new()
+  player.palette = each(:plain, :no_color)
+  text = player.press("").text()
+  expect text.contains("░ 526 missing") and text.contains("x 414 stray")
+
+  game = player.app.game
+  for row, line in text.lines()[..20] {
+    for x, char in line.pad_end(80).char_list()[..60] {
+      marks = [39, 38].map(y => game.puzzle.mark(game.stage, :first, x, y - 2 * row))
+      expect (char is '░' | '*') == marks.has(:missing)
+      expect (char is 'x' | '*') == marks.has(:stray)
+    }
   }
 }
