@@ -16,7 +16,7 @@ pub fn from_seed(seed: Int, size: CastSize) -> Puzzle {
     cast =
       rng.sample(props, size).map(prop => Frozen.of(Puppet.new(prop.name, prop.lift, prop.drawing)))
     answer = scatter(edit rng, cast) else continue
-    if not is_fair(answer) { continue }
+    if not is_fair(answer) or tangled_count(answer) < size - 2 { continue }
     return Puzzle.of(line_up(cast), answer) else continue
   }
 }
@@ -57,24 +57,38 @@ fn line_up(cast: [Frozen<Puppet>]) -> Stage {
 // A puppet can only be found from the shadow that it adds to the others'. So each has to show most
 // of itself by one lamp, and at least a little by the other, to give away how far it shifts.
 fn is_fair(stage: Stage) -> Bool {
-  for index, hung in stage.puppets {
-    area = hung.puppet.area() * hung.pose.rail.scale.pow(2)
-    first = squares_shaded_only_by(stage, index, :first)
-    second = squares_shaded_only_by(stage, index, :second)
+  for hung in stage.puppets {
+    area = shadow_area(hung)
+    first = exposure(stage, hung, :first).alone
+    second = exposure(stage, hung, :second).alone
     if max(first, second) * 3 < area * 2 or min(first, second) * 5 < area { return false }
   }
 
   true
 }
 
-fn squares_shaded_only_by(stage: Stage, index: Size, lamp: Lamp) -> Size {
-  var count = 0
+// Shadows that stand apart are only there to be copied. A puppet is tangled if, by one of the
+// lamps, a third of its shadow falls on others'.
+fn tangled_count(stage: Stage) -> Size {
+  stage.puppets.count(hung => {
+    Lamp.all.any(lamp => exposure(stage, hung, lamp).merged * 3 >= shadow_area(hung))
+  })
+}
+
+fn shadow_area(hung: Hung) -> Int { hung.puppet.area() * hung.pose.rail.scale.pow(2) }
+
+// How many squares of the screen a puppet shades by itself, and how many along with others.
+data Exposure { alone: Size = 0, merged: Size = 0 }
+
+fn exposure(stage: Stage, hung: Hung, lamp: Lamp) -> Exposure {
+  var found = Exposure {}
   for x in 0..screen_width {
     for y in 0..screen_height {
-      if not shades(stage.puppets[index], lamp, x, y) { continue }
-      if stage.puppets.count(hung => shades(hung, lamp, x, y)) == 1 { count += 1 }
+      if not shades(hung, lamp, x, y) { continue }
+      layers = stage.puppets.count(other => shades(other, lamp, x, y))
+      if layers == 1 { found.alone += 1 } else { found.merged += 1 }
     }
   }
 
-  count
+  found
 }

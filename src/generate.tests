@@ -41,3 +41,9 @@ test "an arrangement is unfair if a puppet is hidden by either lamp" {
   expect is_fair(stage_of([cover, bar(4, :far, 20)]))
   expect not is_fair(stage_of([cover, bar(4, :far, each(6, 30))]))
 }
+
+test "a puppet is tangled if a third of its shadow falls on another's" {
+  // By the first lamp, the far bar's shadow begins one square to the right of its spot.
+  (left, count) = each((22, 0), (23, 1))
+  expect tangled_count(stage_of([bar(5, :near, 5), bar(6, :far, left)])) == count
+}
