@@ -223,3 +223,13 @@ test "without colors, missing and stray shadow have different glyphs" {
     }
   }
 }
+
+test "whatever is pressed, the score counts the squares that are marked" (choices: List<u8>) {
+  var player = Player.new()
+  keys = [up, down, left, right, ",", ".", "f", "\t", " ", "u", "r", "h", "n", "p"]
+  frame = player.press(choices.first_items(30).map(choice => keys[choice % keys.size]).join(""))
+  marks = squares(frame).flat_map(line => line.map(color => mark_shown(color)))
+  tally = player.app.game.puzzle.tally(player.app.game.stage, player.app.lamp)
+  expect tally.missing == marks.count(mark => mark == :missing)
+  expect tally.stray == marks.count(mark => mark == :stray)
+}

@@ -1,11 +1,15 @@
 // Types into the built program, PROGRAM, on a terminal of its own, and checks what it draws.
-//
-// Keep this to starting, a key or two and quitting. Test whole screens with a ui.Session.
 import exec
 import net
 import settings
 import tasks
 import extra/tui
+
+const up = "\x1b[A"
+const down = "\x1b[B"
+const right = "\x1b[C"
+const left = "\x1b[D"
+const story_solution = "4{down}{left}1f{down}2f{down}5{right}..3f{right}1{up}2{right.repeat(4)}"
 
 // Plays the program's output on `screen`, which is a terminal emulator, until that shows `text`.
 fn wait_for(terminal: net.Conn, edit screen: tui.Pane, text: Str) {
@@ -25,11 +29,16 @@ fn main() {
     input_permit: exec.any_input(),
   }
 
-  // To pass arguments, write "{program} ARG" in place of `program`.
   :started(child) = exec.start(program, options) else panic("it didn't start")
   terminal = Exec.stream(child, :input) else panic("it has no terminal")
   var screen = tui.Pane.new(80, 24, 0)
   wait_for(terminal, edit screen, "The quarrel")
+  terminal.add(story_solution.bytes)
+  wait_for(terminal, edit screen, "Bravo!")
+
+  // Each of these generates a puzzle, and most have the largest cast.
+  terminal.add("n".repeat(40).bytes)
+  wait_for(terminal, edit screen, "Puzzle 41")
   terminal.add("q".bytes)
 
   // Read to the end, since it can't end while the terminal's buffer is full.
