@@ -13,3 +13,14 @@
 5. A square is marked missing or stray only if it is, and every wrong square is marked.
 6. Every puzzle can be won with the keys, and none is already won when it starts.
 7. The first puzzle is a quarrel by the first lamp, and an embrace by the second.
+
+## Other rules
+- A sliding puppet hops over its neighbors to the next spot where it fits.
+- A puppet that changes rails takes the free spot that keeps its shadow closest to where it was, and passes over a rail that has no room.
+- The lamps stand on the floor, so shadows grow upward. Shadow that falls above the screen or beside it isn't judged.
+- A puzzle that's won takes no more moves until it's undone or restarted, and its lamps take turns every two seconds.
+- A restart can be undone.
+- A puzzle's number always gives the same puzzle. Puzzles 2 and 3 have three puppets, 4 to 6 have four, 7 to 9 have five, and the rest have six.
+- A generated answer uses all three rails. Each puppet casts at least two thirds of its shadow alone by one lamp, and a fifth by the other. All but two at most have a third of their shadow merged with others' by some lamp.
+- Any puzzle can be opened without winning the one before. Each is kept as it was left until the program ends, and nothing is saved.
+- In a window that's too small, the keys do nothing but quit.
