@@ -233,3 +233,13 @@ test "whatever is pressed, the score counts the squares that are marked" (choice
   expect tally.missing == marks.count(mark => mark == :missing)
   expect tally.stray == marks.count(mark => mark == :stray)
 }
+
+test "in a larger window, the whole theater is in the middle" {
+  var snug = Player.new(), roomy = Player.new((101, 31))
+  large = roomy.press("2f{down}").text()
+  small = snug.press("2f{down}").text()
+  for row, line in small.lines() {
+    indented = " ".repeat(10) + line
+    expect large.lines()[3 + row].trim_end() == indented.trim_end()
+  }
+}
