@@ -1,0 +1,46 @@
+// Players know a puzzle by its number, so these tests record the puzzles as they were first given
+// out. If one fails, a change to the props, the generator or the light has replaced a puzzle.
+import ./light { is_dark, screen_height, screen_width }
+
+// Each puppet's name, and the rail that it belongs on.
+fn playbill(number: Number) -> Text {
+  puzzle = puzzle_at(number)
+  cast = puzzle.start.puppets
+  List.filled_by(cast.size, i => "{cast[i].puppet.name} {puzzle.hint(i).name}").join(", ")
+}
+
+// A hash of these puzzles' targets, and of the shadows that they start with, by both lamps.
+fn fingerprint(first: Number, last: Number) -> u32 {
+  var hash: u32 = 0
+  for number in first..=last {
+    puzzle = puzzle_at(number)
+    for lamp in Lamp.all {
+      for x in 0..screen_width {
+        for y in 0..screen_height {
+          hash = hash *% 1_000_003 +% u32(Int(puzzle.wants_dark(lamp, x, y)))
+          hash = hash *% 1_000_003 +% u32(Int(is_dark(puzzle.start, lamp, x, y)))
+        }
+      }
+    }
+  }
+
+  hash
+}
+
+test playbill {
+  1  => "woman far, man middle, bolt far, heart near, tree far"
+  2  => "rabbit near, dancer far, dog middle"
+  4  => "dancer far, dog near, bird far, rabbit middle"
+  7  => "palm far, bird middle, house near, boat far, giraffe middle"
+  12 => "giraffe middle, moon far, kite middle, rabbit near, dog near, fish far"
+}
+
+test fingerprint {
+  1, 1                             => 3860663127
+  2, 3                             => 812026230
+  4, 6                             => 1415897842
+  7, 9                             => 2568861540
+  10, 40                           => 2937126888
+  1_000_000, 1_000_000             => 672529731
+  Int.max_value(), Int.max_value() => 376912288
+}
