@@ -11,6 +11,10 @@ pub type CastSize = Int where 3 <= it <= 6
 
 // The same seed and size always give the same puzzle.
 pub fn from_seed(seed: Int, size: CastSize) -> Puzzle {
+  claim result.start.puppets.size == size
+  claim uses_every_rail(result.hidden())
+  claim is_fair(result.hidden()) and tangled_count(result.hidden()) >= size - 2
+
   var rng = random.new(seed)
   loop {
     cast =
@@ -21,14 +25,26 @@ pub fn from_seed(seed: Int, size: CastSize) -> Puzzle {
   }
 }
 
+spec fn uses_every_rail(stage: Stage) -> Bool {
+  every rail in Rail.all {
+    any hung in stage.puppets { hung.pose.rail == rail }
+  }
+}
+
 // Hangs the cast at random, on all three rails. Returns none if two of them collide.
 fn scatter(edit rng: Rng, cast: [Frozen<Puppet>]) -> Stage? {
+  require cast.size >= Rail.all.size
+  claim if result is some(scattered) { uses_every_rail(scattered) }
+
   var rails = copy Rail.all[..]
   while rails.size < cast.size { rails.push(Rail.all[rng.below(Rail.all.size)]) }
   rng.shuffle(edit rails)
 
   var stage = Stage.new()
   for index, puppet in cast {
+    invariant stage.puppets.size == index
+    invariant every i in 0..index { stage.puppets[i].pose.rail == rails[i] }
+
     rail = rails[index]
     pose = Pose {
       rail,
@@ -44,6 +60,8 @@ fn scatter(edit rng: Rng, cast: [Frozen<Puppet>]) -> Stage? {
 
 // Hangs the cast evenly along the far rail, where the player can see what each one is.
 fn line_up(cast: [Frozen<Puppet>]) -> Stage {
+  claim result.puppets.size == cast.size
+
   room = Rail.far.length / cast.size
   var stage = Stage.new()
   for index, puppet in cast {

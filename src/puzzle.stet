@@ -8,6 +8,9 @@ pub type Puzzle { pub readonly start: Stage, answer: Stage }
   claim has_same_puppets(@start, @answer)
   claim not casts_same_shadows(@start, @answer)
 
+// Claims may look at the answer, though the game can't.
+pub spec fn Puzzle.hidden(self) -> Stage { @answer }
+
 pub spec fn has_same_puppets(a: Stage, b: Stage) -> Bool {
   a.puppets.size == b.puppets.size
     and every i in 0..a.puppets.size { a.puppets[i].puppet == b.puppets[i].puppet }
@@ -26,6 +29,10 @@ spec fn agree_at(a: Stage, b: Stage, x: Int, y: Int) -> Bool {
 
 // Returns none if the two have different puppets, or if there would be nothing to solve.
 pub fn Puzzle.of(take start: Stage, take answer: Stage) -> Puzzle? {
+  claim (result is not none)
+    == (has_same_puppets(start, answer) and not casts_same_shadows(start, answer))
+  claim if result is some(puzzle) { puzzle.start == start and puzzle.hidden() == answer }
+
   if start.puppets.size != answer.puppets.size { return none }
   for i, hung in start.puppets {
     if hung.puppet != answer.puppets[i].puppet { return none }

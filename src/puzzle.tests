@@ -41,6 +41,57 @@ test "a puzzle can't start solved, or with the wrong puppets" {
   expect Puzzle.of(Stage.new(), answer) is none
 }
 
+// The squares that a puppet shades, on the screen or off it. This goes from the puppet to the
+// screen by README.md's numbers, where `light.shades` goes the other way.
+fn shadow_of(hung: Hung, lamp: Lamp) -> Set<(Int, Int)> {
+  (scale, shift) = [(1, 1), (2, 7), (3, 13)][Int(hung.pose.rail)]
+  var squares = Set<(Int, Int)>()
+  for across in 0..hung.puppet.width {
+    spot = if hung.pose.is_flipped { hung.right() - 1 - across } else { hung.pose.left + across }
+    left = spot * scale + if lamp is :first { shift } else { -shift }
+    for up in 0..40 {
+      if not hung.puppet.is_solid(across, up) { continue }
+      for x in left..left + scale {
+        for y in up * scale..(up + 1) * scale { squares.add((x, y)) }
+      }
+    }
+  }
+
+  squares
+}
+
+// Measures a generated answer against NOTES.md, with none of the generator's own sums.
+fn expect_fair(number: series.Number) {
+  answer = series.puzzle_at(number).answer.puppets
+  expect Set.of(answer.map(hung => hung.pose.rail)).size == 3
+
+  scenes = Lamp.all.map(lamp => answer.map(hung => shadow_of(hung, lamp)))
+  var untangled = 0
+  for index in 0..answer.size {
+    area = scenes[0][index].size
+    var alone = List<Int>(), merged = List<Int>()
+    for shadows in scenes {
+      on_screen = shadows[index].keys().filter(((x, y)) => 0 <= x < 60 and y < 40)
+      layers = on_screen.map(square => shadows.count(shadow => shadow.has(square)))
+      alone.push(layers.count(count => count == 1))
+      merged.push(layers.count(count => count > 1))
+    }
+
+    expect alone.any(count => count * 3 >= area * 2) and alone.all(count => count * 5 >= area)
+    if merged.all(count => count * 3 < area) { untangled += 1 }
+  }
+
+  expect untangled <= 2
+}
+
+test "in the first generated answers, every puppet shows, and most are tangled" {
+  expect_fair(each(2..=30))
+}
+
+test "the same goes for any later answer" (number: series.Number) {
+  if number > 1 { expect_fair(number) }
+}
+
 // Tries to bring a puppet to a pose with the player's moves, and says whether it got there.
 fn bring(edit game: Game, index: Size, goal: Pose) -> Bool {
   for _ in 0..100 {

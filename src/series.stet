@@ -7,6 +7,9 @@ import ./story
 pub type Number = Int where it >= 1
 
 pub fn puzzle_at(number: Number) -> Puzzle {
+  // The cast grows by one every third puzzle, up to six.
+  claim if number > 1 { result.start.puppets.size == min(3 + (number - 1) / 3, 6) }
+
   if number == 1 {
     story.quarrel_and_embrace()
   } else {
