@@ -62,7 +62,7 @@ fn draw_score(edit frame: Frame, app: App, palette: ColorSupport, lamp: Lamp, to
   )
 
   tally = app.game.puzzle.tally(app.game.stage, lamp)
-  if tally.missing == 0 and tally.stray == 0 {
+  if tally.is_matched() {
     return frame.put(column, top + 1, "✓ matched", Style { color: :green, bold: true })
   }
 

@@ -99,10 +99,27 @@ pub fn Puzzle.mark(self, stage: Stage, lamp: Lamp, x: Int, y: Int) -> Mark {
 // How many squares are wrong by one lamp.
 pub data Tally { missing: Size = 0, stray: Size = 0 }
 
+pub fn Tally.is_matched(self) -> Bool { @missing == 0 and @stray == 0 }
+
 pub fn Puzzle.tally(self, stage: Stage, lamp: Lamp) -> Tally {
+  claim result.missing == @marks_left_of(stage, lamp, :missing, screen_width)
+  claim result.stray == @marks_left_of(stage, lamp, :stray, screen_width)
+  claim result.is_matched()
+    == every x in 0..screen_width { @matches_below(stage, lamp, x, screen_height) }
+
   var tally = Tally {}
   for x in 0..screen_width {
+    invariant tally.missing == @marks_left_of(stage, lamp, :missing, x)
+    invariant tally.stray == @marks_left_of(stage, lamp, :stray, x)
+    invariant tally.is_matched()
+      == every done in 0..x { @matches_below(stage, lamp, done, screen_height) }
+
+    spec before = tally
     for y in 0..screen_height {
+      invariant tally.missing == before.missing + @marks_below(stage, lamp, :missing, x, y)
+      invariant tally.stray == before.stray + @marks_below(stage, lamp, :stray, x, y)
+      invariant tally.is_matched() == (before.is_matched() and @matches_below(stage, lamp, x, y))
+
       match @mark(stage, lamp, x, y) {
         :missing => tally.missing += 1
         :stray => tally.stray += 1
@@ -112,4 +129,25 @@ pub fn Puzzle.tally(self, stage: Stage, lamp: Lamp) -> Tally {
   }
 
   tally
+}
+
+// How many squares have this mark, in the columns to the left of `x`.
+spec fn Puzzle.marks_left_of(self, stage: Stage, lamp: Lamp, mark: Mark, x: Int) -> Int {
+  range_list(0, x).sum(column => @marks_below(stage, lamp, mark, column, screen_height))
+}
+
+spec fn Puzzle.marks_below(self, stage: Stage, lamp: Lamp, mark: Mark, x: Int, y: Int) -> Int {
+  range_list(0, y).count(row => @mark(stage, lamp, x, row) == mark)
+}
+
+spec fn Puzzle.matches_below(self, stage: Stage, lamp: Lamp, x: Int, y: Int) -> Bool {
+  every row in 0..y {
+    is_dark(stage, lamp, x, row) == is_dark(@answer, lamp, x, row)
+  }
+}
+
+// A player is never told that both scenes match without winning, and never wins without it.
+pub proof fn two_matches_win(puzzle: Puzzle, stage: Stage) {
+  claim puzzle.is_solved_by(stage)
+    == (puzzle.tally(stage, :first).is_matched() and puzzle.tally(stage, :second).is_matched())
 }

@@ -2,7 +2,6 @@
 import extra/tui { Frame, Run, Style }
 import ./app { App, Notice }
 import ./light { screen_width }
-import ./puzzle { Tally }
 
 const left = screen_width + 1
 const width = 19
@@ -51,7 +50,7 @@ fn status(app: App) -> Run {
 
   text = if not light.reaches_screen(app.picked_puppet(), app.lamp) {
     "By this lamp, the {name}'s shadow misses the screen."
-  } else if app.game.puzzle.tally(app.game.stage, app.lamp) == Tally {} {
+  } else if app.game.puzzle.tally(app.game.stage, app.lamp).is_matched() {
     "This scene is right. Now look by the other lamp."
   } else {
     "Cover the missing shadow, with none astray, by both lamps at once."
