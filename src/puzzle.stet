@@ -16,7 +16,7 @@ pub spec fn has_same_puppets(a: Stage, b: Stage) -> Bool {
     and every i in 0..a.puppets.size { a.puppets[i].puppet == b.puppets[i].puppet }
 }
 
-spec fn casts_same_shadows(a: Stage, b: Stage) -> Bool {
+pub spec fn casts_same_shadows(a: Stage, b: Stage) -> Bool {
   every x in 0..screen_width {
     every y in 0..screen_height { agree_at(a, b, x, y) }
   }

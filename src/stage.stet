@@ -53,6 +53,7 @@ fn Stage.has_room(self, index: Size, hung: Hung) -> Bool {
 
 // Hangs another puppet, or returns false if there's no room for it there.
 pub fn Stage.add(edit self, hung: Hung) -> Bool {
+  claim result == (is_on_rail(hung) and every other in old @puppets { are_apart(hung, other) })
   claim @puppets == if result { old @puppets + [hung] } else { old @puppets }
 
   if not @has_room(@puppets.size, hung) { return false }
@@ -129,7 +130,7 @@ pub fn Stage.slide(edit self, index: Size, side: Side) -> Bool {
   false
 }
 
-spec fn is_toward(side: Side, from: Int, to: Int) -> Bool {
+pub spec fn is_toward(side: Side, from: Int, to: Int) -> Bool {
   if side is :left { to < from } else { to > from }
 }
 
@@ -145,10 +146,25 @@ pub fn Stage.move_to_rail(edit self, index: Size, rail: Rail) -> Bool {
     result or not fits(old @puppets, index, Pose { ..before, rail, left })
   }
 
+  claim if result {
+    is_closest_on_rail(old @puppets, index, @puppets[index].pose)
+  }
+
   pose = @puppets[index].pose
   width = @puppets[index].puppet.width
   var best: Pose? = none
   for left in 0..rail.length {
+    invariant if best is some(found) {
+      found == Pose { ..pose, rail, left: found.left } and fits(@puppets, index, found)
+    }
+
+    invariant every done in 0..left {
+      if fits(@puppets, index, Pose { ..pose, rail, left: done }) {
+        best is some(found)
+          and drift(width, pose, found) <= drift(width, pose, Pose { ..pose, rail, left: done })
+      }
+    }
+
     tried = Pose { ..pose, rail, left }
     if not @can_take(index, tried) { continue }
     if best is some(other) and drift(width, pose, other) <= drift(width, pose, tried) { continue }
@@ -162,4 +178,22 @@ pub fn Stage.move_to_rail(edit self, index: Size, rail: Rail) -> Bool {
 // How far apart the middles of a puppet's shadows are in two poses, in half squares.
 fn drift(width: Width, from: Pose, to: Pose) -> Int {
   ((2 * from.left + width) * from.rail.scale - (2 * to.left + width) * to.rail.scale).abs()
+}
+
+// No free spot on the rail of `to` would leave the puppet's shadow closer to where it is now.
+pub spec fn is_closest_on_rail(puppets: [Hung], index: Size, to: Pose) -> Bool {
+  every left: Spot {
+    if fits(puppets, index, Pose { ..to, left }) {
+      edges_travel(puppets[index], to) <= edges_travel(puppets[index], Pose { ..to, left })
+    }
+  }
+}
+
+// How far a shadow's two edges move in all, with left against right. The lamps' shifts cancel out.
+spec fn edges_travel(hung: Hung, to: Pose) -> Int {
+  from = hung.pose
+  width = hung.puppet.width
+  left_edge = to.left * to.rail.scale - from.left * from.rail.scale
+  right_edge = (to.left + width) * to.rail.scale - (from.left + width) * from.rail.scale
+  (left_edge + right_edge).abs()
 }
