@@ -1,9 +1,10 @@
 // The state of the interface, and what the player can do to it. This module knows nothing about the
 // terminal.
-import ./game { Game, Move }
+import ./game { Game, Move, leads_to }
 import ./light { Lamp }
+import ./puzzle { Puzzle }
 import ./series { Number }
-import ./stage { Hung, Rail }
+import ./stage { Hung, Rail, moves_only }
 
 // An answer to the last key, which is shown until the next.
 pub type Notice = no_room | already_won | nothing_to_undo | hint(Rail)
@@ -26,11 +27,36 @@ pub type App {
   // The other puzzles that have been opened, as they were left.
   set_aside: Map<Number, Frozen<Game>> = Map(),
 }
+  // The picked puppet always exists.
+  claim @picked < @game.stage.puppets.size
 
-pub fn App.new(number: Number) -> App { App { number, game: Game.new(series.puzzle_at(number)) } }
+// The player's attempt at a puzzle, or none if it hasn't been opened.
+spec fn App.game_at(self, number: Number) -> Game? {
+  if number == @number { return @game }
+  (try @set_aside.get(number)).value
+}
+
+spec fn is_at_start(game: Game, puzzle: Puzzle) -> Bool {
+  game.puzzle.value == puzzle and game.stage == puzzle.start
+}
+
+pub fn App.new(number: Number) -> App {
+  claim result.number == number and is_at_start(result.game, series.puzzle_at(number))
+
+  App { number, game: Game.new(series.puzzle_at(number)) }
+}
 
 // Turns to the next puzzle for 1, or the one before for -1, if there is one.
 pub fn App.turn(edit self, step: Int) {
+  spec wanted = old @number + step
+  claim @number == if 1 <= wanted <= Int.max_value() { wanted } else { old @number }
+  claim if (old self).game_at(@number) is none { is_at_start(@game, series.puzzle_at(@number)) }
+
+  // No work is lost, on this puzzle or any other.
+  claim every opened: Number {
+    if (old self).game_at(opened) is some(left) { @game_at(opened) == left }
+  }
+
   number = Number.of(@number.checked_add(step) else return) else return
   @set_aside[@number] = Frozen.of(@game)
   game =
@@ -38,10 +64,17 @@ pub fn App.turn(edit self, step: Int) {
   self = App { number, game, set_aside: @set_aside }
 }
 
-pub fn App.picked_puppet(self) -> Hung { @game.stage.puppets[@picked] }
+pub fn App.picked_puppet(self) -> Hung {
+  claim never panics
+
+  @game.stage.puppets[@picked]
+}
 
 // A number that no puppet has does nothing.
 pub fn App.pick(edit self, index: Size) {
+  claim @picked == if index < @game.stage.puppets.size { index } else { old @picked }
+  claim @game == old @game
+
   if index < @game.stage.puppets.size { @picked = index }
 }
 
@@ -55,6 +88,16 @@ pub fn App.switch_lamp(edit self) { @lamp = @lamp.other() }
 pub fn App.next_look(edit self) { @look = Look.all[(Int(@look) + 1) % Look.all.size] }
 
 pub fn App.play(edit self, move: Move) {
+  spec before = old @game.stage.puppets
+  claim @picked == old @picked and @game.puzzle == old @game.puzzle
+  claim moves_only(@picked, before, @game.stage.puppets)
+  claim if (old @game).is_won() {
+    @game == old @game and @notice == :already_won
+  } else {
+    leads_to(before, @picked, move, @game.stage.puppets[@picked].pose)
+      and @notice == if @game.stage.puppets == before { some(Notice.no_room) } else { none }
+  }
+
   @notice = match @game.play(@picked, move) {
     :moved => none
     :no_room => :no_room
@@ -68,6 +111,10 @@ pub fn App.undo(edit self) {
 
 pub fn App.restart(edit self) { @game.restart() }
 
-pub fn App.ask_for_hint(edit self) { @notice = :hint(@game.puzzle.hint(@picked)) }
+pub fn App.ask_for_hint(edit self) {
+  claim @notice == :hint(@game.puzzle.hidden().puppets[@picked].pose.rail)
+
+  @notice = :hint(@game.puzzle.hint(@picked))
+}
 
 pub fn App.dismiss_notice(edit self) { @notice = none }

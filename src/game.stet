@@ -90,7 +90,7 @@ pub type Outcome = moved | no_room | already_won
 // Moves the puppet at `index`. A game that's won stays won, so a key that's held down can't carry a
 // puppet past the answer.
 pub fn Game.play(edit self, index: Size, move: Move) -> Outcome {
-  require index < @stage.puppets.size
+  proved require index < @stage.puppets.size
   claim moves_only(index, old @stage.puppets, @stage.puppets)
   claim (result is :moved) == (@stage != old @stage)
   claim (result is :already_won) == casts_same_shadows(old @stage, @puzzle.hidden())

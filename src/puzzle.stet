@@ -7,6 +7,7 @@ pub type Puzzle { pub readonly start: Stage, answer: Stage }
   // It can be won with the puppets that it gives out, and isn't won already.
   claim has_same_puppets(@start, @answer)
   claim not casts_same_shadows(@start, @answer)
+  claim not @start.puppets.is_empty()
 
 // Claims may look at the answer, though the game can't.
 pub spec fn Puzzle.hidden(self) -> Stage { @answer }
@@ -79,7 +80,11 @@ pub fn Puzzle.is_solved_by(self, stage: Stage) -> Bool {
 pub fn Puzzle.wants_dark(self, lamp: Lamp, x: Int, y: Int) -> Bool { is_dark(@answer, lamp, x, y) }
 
 // The rail that a puppet hangs on in the hidden arrangement.
-pub fn Puzzle.hint(self, index: Size) -> Rail { @answer.puppets[index].pose.rail }
+pub fn Puzzle.hint(self, index: Size) -> Rail {
+  proved require index < @start.puppets.size
+
+  @answer.puppets[index].pose.rail
+}
 
 // How a square compares with the target. The first two are right.
 pub type Mark = light | shadow | missing | stray
