@@ -1,6 +1,7 @@
 // The state of the interface, and what the player can do to it. This module knows nothing about the
 // terminal.
 import ./game { Game, Move, leads_to }
+import ./generate { is_small_cast }
 import ./light { Lamp }
 import ./puzzle { Puzzle }
 import ./series { Number }
@@ -29,6 +30,9 @@ pub type App {
 }
   // The picked puppet always exists.
   claim @picked < @game.stage.puppets.size
+  // These are what solver.stet needs, to win any generated puzzle.
+  claim @number == 1 or is_small_cast(@game.puzzle.start.puppets)
+  claim every number, kept in @set_aside { number == 1 or is_small_cast(kept.puzzle.start.puppets) }
 
 // The player's attempt at a puzzle, or none if it hasn't been opened.
 spec fn App.game_at(self, number: Number) -> Game? {

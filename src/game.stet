@@ -34,7 +34,7 @@ const stride_length = 5
 // it has no room to move.
 pub spec fn leads_to(puppets: [Hung], index: Size, move: Move, to: Pose) -> Bool {
   from = puppets[index].pose
-  match move {
+  fits(puppets, index, to) and match move {
     :slide(side) => slides_to(puppets, index, side, 1, to)
     :stride(side) => slides_to(puppets, index, side, 5, to)
     :toward_screen => crosses_to(puppets, index, -1, to)
@@ -54,6 +54,25 @@ spec fn slides_to(puppets: [Hung], index: Size, side: Side, count: Int, to: Pose
   to == Pose { ..from, left: to.left }
     and not is_toward(side, to.left, from.left)
     and (reached == count or (reached < count and is_last))
+}
+
+// One slide moves toward any free spot on that side, and doesn't pass it.
+pub proof fn slide_skips_nothing(puppets: [Hung], index: Size, side: Side, to: Pose, free: Spot) {
+  require index < puppets.size and leads_to(puppets, index, :slide(side), to)
+  require is_toward(side, puppets[index].pose.left, free)
+  require fits(puppets, index, Pose { ..puppets[index].pose, left: free })
+  claim is_toward(side, puppets[index].pose.left, to.left) and not is_toward(side, free, to.left)
+
+  if is_toward(side, free, to.left) {
+    // Then `free` would be a second spot on the way.
+    count_differs_at(
+      range_list(0, 60),
+      free,
+      left => is_on_the_way(puppets, index, side, to.left, left),
+      left => left != free and is_on_the_way(puppets, index, side, to.left, left),
+    )
+    prove is_on_the_way(puppets, index, side, to.left, range_list(0, 60)[to.left])
+  }
 }
 
 // `left` is a free spot that the puppet comes to as it slides to `end`.

@@ -6,19 +6,26 @@ import ./puppet { Puppet }
 import ./puzzle { Puzzle }
 import ./stage { Hung, Pose, Rail, Stage }
 
+const troupe: List<Puppet> = props.map(prop => Puppet.new(prop.name, prop.lift, prop.drawing))
+
 // Any six props fit side by side on the far rail.
 pub type CastSize = Int where 3 <= it <= 6
+
+// A cast like this can't wall itself in, as solver.stet proves.
+pub spec fn is_small_cast(puppets: [Hung]) -> Bool {
+  puppets.size <= 6 and every hung in puppets { hung.puppet.width <= 9 }
+}
 
 // The same seed and size always give the same puzzle.
 pub fn from_seed(seed: Int, size: CastSize) -> Puzzle {
   claim result.start.puppets.size == size
+  claim is_small_cast(result.start.puppets)
   claim uses_every_rail(result.hidden())
   claim is_fair(result.hidden()) and tangled_count(result.hidden()) >= size - 2
 
   var rng = random.new(seed)
   loop {
-    cast =
-      rng.sample(props, size).map(prop => Frozen.of(Puppet.new(prop.name, prop.lift, prop.drawing)))
+    cast = rng.sample(troupe, size).map(puppet => Frozen.of(puppet))
     answer = scatter(edit rng, cast) else continue
     if not is_fair(answer) or tangled_count(answer) < size - 2 { continue }
     return Puzzle.of(line_up(cast), answer) else continue
@@ -61,6 +68,7 @@ fn scatter(edit rng: Rng, cast: [Frozen<Puppet>]) -> Stage? {
 // Hangs the cast evenly along the far rail, where the player can see what each one is.
 fn line_up(cast: [Frozen<Puppet>]) -> Stage {
   claim result.puppets.size == cast.size
+  claim every i, puppet in cast { result.puppets[i].puppet == puppet }
 
   room = Rail.far.length / cast.size
   var stage = Stage.new()

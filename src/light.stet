@@ -22,8 +22,9 @@ claim every a: Rail, b: Rail {
 }
 
 // Says whether this puppet keeps the lamp's light from a square of the screen. `x` counts from the
-// screen's left edge, and `y` from the floor.
-pub fn shades(hung: Hung, lamp: Lamp, x: Int, y: Int) -> Bool {
+// screen's left edge, and `y` from the floor. This and `is_dark` are inline so that a caller's
+// bounds on `x` can rule out an overflow.
+pub inline fn shades(hung: Hung, lamp: Lamp, x: Int, y: Int) -> Bool {
   // Each square of the puppet, solid or not, decides its own block of the screen.
   claim every across in 0..hung.puppet.width {
     every up in 0..screen_height {
@@ -57,7 +58,7 @@ spec fn is_in_block(hung: Hung, lamp: Lamp, across: Int, up: Int, x: Int, y: Int
 }
 
 // Shadows merge, so a square is dark if any puppet shades it.
-pub fn is_dark(stage: Stage, lamp: Lamp, x: Int, y: Int) -> Bool {
+pub inline fn is_dark(stage: Stage, lamp: Lamp, x: Int, y: Int) -> Bool {
   claim result == any hung in stage.puppets { shades(hung, lamp, x, y) }
 
   stage.puppets.any(hung => shades(hung, lamp, x, y))

@@ -1,5 +1,6 @@
 // The puppets that generated puzzles draw from. Each is at most 13 squares tall with its lift, so
-// that its shadow fits on the screen from any rail, and none is its own mirror image.
+// that its shadow fits on the screen from any rail, and none is its own mirror image. Each is
+// at most 9 squares wide, which the proof in solver.stet needs.
 
 pub data Prop { name: Text, lift: Size = 0, drawing: Text }
 

@@ -1,6 +1,8 @@
-import ./game { Game }
+import ./app { App }
+import ./game { Game, Move }
 import ./helpers { bar, stage_of }
 import ./series
+import ./solver
 import ./stage { Hung, Pose, Rail, Side }
 
 fn puzzle_of(start: Stage, answer: Stage) -> Puzzle {
@@ -149,4 +151,18 @@ test "the first generated puzzles can be won with the player's moves" {
 
 test "so can any later one" (number: series.Number) {
   if number > 1 { expect can_be_won(number) }
+}
+
+test "the player in the proof wins, whatever was played before" (
+  number: series.Number,
+  moves: List<(u8, Move)>,
+) {
+  var app = App.new(max(number, 2))
+  for (choice, move) in moves {
+    app.pick(choice % 6)
+    app.play(move)
+  }
+
+  solver.win(edit app, app.game.puzzle.answer)
+  expect app.game.is_won()
 }

@@ -1,5 +1,5 @@
 // The puzzles in order: the story, and then generated ones that slowly take more puppets.
-import ./generate { CastSize }
+import ./generate { CastSize, is_small_cast }
 import ./light { Lamp }
 import ./puzzle { Puzzle }
 import ./story
@@ -9,6 +9,7 @@ pub type Number = Int where it >= 1
 pub fn puzzle_at(number: Number) -> Puzzle {
   // The cast grows by one every third puzzle, up to six.
   claim if number > 1 { result.start.puppets.size == min(3 + (number - 1) / 3, 6) }
+  claim if number > 1 { is_small_cast(result.start.puppets) }
 
   if number == 1 {
     story.quarrel_and_embrace()

@@ -27,7 +27,7 @@ spec fn is_on_rail(hung: Hung) -> Bool {
   hung.pose.left + hung.puppet.width <= hung.pose.rail.length
 }
 
-spec fn are_apart(a: Hung, b: Hung) -> Bool {
+pub spec fn are_apart(a: Hung, b: Hung) -> Bool {
   a.pose.rail != b.pose.rail
     or a.pose.left + a.puppet.width <= b.pose.left
     or b.pose.left + b.puppet.width <= a.pose.left
@@ -119,6 +119,8 @@ pub fn Stage.slide(edit self, index: Size, side: Side) -> Bool {
   pose = @puppets[index].pose
   var tried = pose.left
   while Spot.of(tried + side.sign) is some(next) {
+    decreases if side is :left { tried } else { 60 - tried }
+
     if @can_take(index, Pose { ..pose, left: next }) {
       @puppets[index].pose.left = next
       return true
