@@ -66,7 +66,15 @@ pub inline fn is_dark(stage: Stage, lamp: Lamp, x: Int, y: Int) -> Bool {
 
 // A shadow can fall above the screen or beside it.
 pub fn reaches_screen(hung: Hung, lamp: Lamp) -> Bool {
+  claim result == any x in 0..screen_width {
+    any y in 0..screen_height { shades(hung, lamp, x, y) }
+  }
+
   for x in 0..screen_width {
+    invariant every done in 0..x {
+      every y in 0..screen_height { not shades(hung, lamp, done, y) }
+    }
+
     for y in 0..screen_height {
       if shades(hung, lamp, x, y) { return true }
     }

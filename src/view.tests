@@ -65,6 +65,25 @@ test "every square is drawn in the color of its mark, by either lamp" {
   }
 }
 
+fn is_lighter(color: Color) -> Bool {
+  color is :numbered(240) | :numbered(202) | :numbered(8) | :magenta
+}
+
+test "the lighter squares are the picked puppet's shadow, by the lamp that's lit" {
+  (lamp_key, lamp) = each(("", Lamp.first), (" ", Lamp.second))
+  index = each(0, 1, 4)
+  var player = Player.new()
+  player.palette = each(:ansi16, :ansi256)
+  look_keys = each("", "vv")
+  frame = player.press("{index + 1}{lamp_key}{look_keys}")
+  picked = player.app.game.stage.puppets[index]
+  for row, line in squares(frame) {
+    for x, color in line {
+      expect is_lighter(color) == light.shades(picked, lamp, x, 39 - row)
+    }
+  }
+}
+
 test "the keys move the puppet that's picked" {
   var player = Player.new()
   _ = player.press("4{right}{right}{left}f")
@@ -220,8 +239,35 @@ test "without colors, missing and stray shadow have different glyphs" {
       marks = [39, 38].map(y => game.puzzle.mark(game.stage, :first, x, y - 2 * row))
       expect (char is '░' | '*') == marks.has(:missing)
       expect (char is 'x' | '*') == marks.has(:stray)
+      if marks.has(:missing) or marks.has(:stray) { continue }
+      expect (char is '█' | '▀') == (marks[0] == :shadow)
+      expect (char is '█' | '▄') == (marks[1] == :shadow)
     }
   }
+}
+
+// The words in a lamp's corner, below its title.
+fn score(frame: Frame, lamp: Lamp) -> Text {
+  column = if lamp is :first { 0 } else { 46 }
+  var corner = ""
+  for line in frame.text().lines()[22..] {
+    for char in line.char_list()[column..column + 14] { corner.push_char(char) }
+  }
+
+  corner.words().list().join(" ")
+}
+
+test "a scene isn't called matched while it has just stray shadow, or just missing shadow" {
+  // Only the bolt is out of place. It has 29 squares in 10 rows, and by the second lamp it belongs
+  // inside the heart. From the near rail, its shadow falls above the screen.
+  (slip, first, second) = each(
+    ("3{right}", "10 missing 10 stray", "✓ matched"),
+    ("3.", "28 missing 28 stray", "0 missing 19 stray"),
+    ("3{down}{down}", "29 missing 0 stray", "✓ matched"),
+  )
+  var player = Player.new()
+  frame = player.press(story_solution.replace("1{up}", "1{up}{slip}") + each("", " "))
+  expect (score(frame, :first), score(frame, :second)) == (first, second)
 }
 
 test "whatever is pressed, the score counts the squares that are marked" (choices: List<u8>) {
@@ -232,6 +278,12 @@ test "whatever is pressed, the score counts the squares that are marked" (choice
   tally = player.app.game.puzzle.tally(player.app.game.stage, player.app.lamp)
   expect tally.missing == marks.count(mark => mark == :missing)
   expect tally.stray == marks.count(mark => mark == :stray)
+  expect score(frame, player.app.lamp)
+    == if tally.missing + tally.stray == 0 {
+      "✓ matched"
+    } else {
+      "{tally.missing} missing {tally.stray} stray"
+    }
 }
 
 test "in a larger window, the whole theater is in the middle" {
