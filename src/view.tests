@@ -1,5 +1,6 @@
 // A Session runs the view with no terminal.
 import extra/tui { Color, Frame }
+import ./game { Move }
 import ./light { Lamp }
 import ./puzzle { Mark }
 import ./stage { Pose }
@@ -130,6 +131,55 @@ test "the quarrel and the embrace can be won from the keyboard" {
   expect player.app.game.is_won()
 }
 
+test "a generated puzzle of six puppets can be won from the keyboard" {
+  var player = Player.new(number: 12)
+  _ = player.press("4{down}{down}{right}{right}{right}f5{down}{down}f1{down}....f")
+  _ = player.press("3{down}{left}{left}{left}2{right.repeat(33)}6{left.repeat(3)}")
+  expect not player.app.game.is_won()
+  expect status(player.press(left)).starts_with("Bravo!")
+}
+
+test "each key makes its one move, and changes nothing else" {
+  (key, move) = each(
+    (left, Move.slide(:left)),
+    (right, Move.slide(:right)),
+    (",", Move.stride(:left)),
+    (".", Move.stride(:right)),
+    ("\x1b[1;2D", Move.stride(:left)),
+    ("\x1b[1;2C", Move.stride(:right)),
+    (up, Move.toward_screen),
+    (down, Move.toward_lamps),
+    ("f", Move.flip),
+  )
+  var player = Player.new(number: 2)
+  _ = player.press("2{down}")
+  var expected = copy player.app
+  expected.play(move)
+  _ = player.press(key)
+  expect player.app == expected and expected.notice is none
+}
+
+test "a hint names the answer's rail in the puzzle that's open, wherever the puppet is now" {
+  var player = Player.new(number: 11)
+  _ = player.press("hn")
+  hints = [
+    "giraffe on the middle",
+    "moon on the far",
+    "kite on the middle",
+    "rabbit on the near",
+    "dog on the near",
+    "fish on the far",
+  ]
+
+  for index, hint in hints {
+    expect status(player.press("{index + 1}h")) == "Try the {hint} rail."
+    expect status(player.press("{down}h")) == "Try the {hint} rail."
+  }
+
+  // If it stayed, it would be read as a hint about the next puppet.
+  expect status(player.press("\t")).starts_with("Cover")
+}
+
 test "a puzzle is as it was left when the player comes back to it" {
   var player = Player.new()
   story = player.press("2f{down}1").text()
@@ -221,7 +271,10 @@ test "the lamps take turns once the puzzle is won, and not before" {
   expect squares(player.press("vv{story_solution}")) == quarrel
 
   for lamp in [Lamp.second, Lamp.first, Lamp.second] {
-    player.session.advance(2s)
+    player.session.advance(1900ms)
+    _ = player.press("")
+    expect player.app.lamp == lamp.other()
+    player.session.advance(100ms)
     _ = player.press("")
     expect player.app.lamp == lamp
   }
