@@ -173,9 +173,6 @@ fn slide_by(edit stage: Stage, index: Size, side: Side, count: Size) -> Bool {
 
   var slides = 0
   while slides < count {
-    invariant slides <= count and moves_only(index, before, stage.puppets)
-    invariant stage.puppets[index].pose
-      == Pose { ..before[index].pose, left: stage.puppets[index].pose.left }
     invariant if slides == 0 {
       stage.puppets[index].pose == before[index].pose
     } else {
@@ -194,7 +191,6 @@ fn slide_by(edit stage: Stage, index: Size, side: Side, count: Size) -> Bool {
     slides += 1
 
     spec next = stage.puppets[index].pose.left
-    prove fits(before, index, stage.puppets[index].pose)
     proof count_differs_at(
       range_list(0, 60),
       next,

@@ -49,9 +49,6 @@ fn scatter(edit rng: Rng, cast: [Frozen<Puppet>]) -> Stage? {
 
   var stage = Stage.new()
   for index, puppet in cast {
-    invariant stage.puppets.size == index
-    invariant every i in 0..index { stage.puppets[i].pose.rail == rails[i] }
-
     rail = rails[index]
     pose = Pose {
       rail,

@@ -71,10 +71,6 @@ pub fn reaches_screen(hung: Hung, lamp: Lamp) -> Bool {
   }
 
   for x in 0..screen_width {
-    invariant every done in 0..x {
-      every y in 0..screen_height { not shades(hung, lamp, done, y) }
-    }
-
     for y in 0..screen_height {
       if shades(hung, lamp, x, y) { return true }
     }

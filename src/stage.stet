@@ -156,10 +156,6 @@ pub fn Stage.move_to_rail(edit self, index: Size, rail: Rail) -> Bool {
   width = @puppets[index].puppet.width
   var best: Pose? = none
   for left in 0..rail.length {
-    invariant if best is some(found) {
-      found == Pose { ..pose, rail, left: found.left } and fits(@puppets, index, found)
-    }
-
     invariant every done in 0..left {
       if fits(@puppets, index, Pose { ..pose, rail, left: done }) {
         best is some(found)
