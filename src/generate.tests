@@ -7,6 +7,10 @@ test "every prop fits the line-up and the screen, and looks different when it's 
   expect lines.any(line => line.bytes.reversed() != line.bytes)
 }
 
+test "every prop's name fits its column in the sidebar" {
+  expect props[each(0..props.size)].name.size <= 8
+}
+
 test "a seed always gives the same puzzle, and another seed gives another" {
   expect from_seed(7, 4) == from_seed(7, 4)
   expect from_seed(7, 4) != from_seed(8, 4)

@@ -42,6 +42,7 @@ test "--puzzle starts at a later puzzle" {
   Env.arguments = ["--puzzle", "12"]
   Stdin.after(1s, "q")
   expect main() == 0 and Stdout.out.contains("First lamp")
+  expect Stdout.out.contains("Puzzle 12")
 }
 
 test "there's no puzzle 0" {

@@ -237,6 +237,39 @@ test "the sidebar lists the cast, and points to the puppet that's picked" {
   expect text.contains("▸4 heart    middle")
 }
 
+test "a shadow is only said to miss the screen by the lamp that pushes it off" {
+  var player = Player.new(number: 12)
+  expect status(player.press("2{down}{down},")).starts_with("Cover")
+  expect status(player.press(" ")) == "By this lamp, the moon's shadow misses the screen."
+}
+
+// What's written in yellow, from the top down.
+fn lit_words(frame: Frame) -> List<Text> {
+  var words = List<Text>()
+  for runs in frame.runs() {
+    for run in runs {
+      if run.style.color == :yellow { words.push(run.text) }
+    }
+  }
+
+  words
+}
+
+test "the picked puppet, its rail and the lamp that's on are lit, and nothing else is" {
+  var player = Player.new(number: 2)
+  expect lit_words(player.press(""))
+    == ["▸1 rabbit   far", "[ 1  ]", "far    ×1 shift 1", "First lamp", `\☼/`]
+  expect lit_words(player.press("3{down} "))
+    == ["▸3 dog      middle", "[3 dog ]", "Second lamp", "middle ×2 shift 7", `\☼/`]
+}
+
+test "the sidebar names what the screen shows" {
+  (keys, caption) =
+    each(("", "shadow and target"), ("v", "the target alone"), ("vv", "your shadow alone"))
+  var player = Player.new()
+  expect player.press(keys).text().contains(caption)
+}
+
 test "a won puzzle can be restarted, and a restart can be undone" {
   var player = Player.new()
   at_first = player.press("2").text()
