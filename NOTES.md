@@ -11,7 +11,7 @@
 3. A shadow is its puppet, enlarged and shifted by its rail's whole numbers. Nearer the lamps, it's larger and shifts farther.
 4. I win exactly when both lamps' outlines match their targets square for square, whichever arrangement does it.
 5. A square is marked missing or stray only if it is, and every wrong square is marked.
-6. Every puzzle can be won with the keys, and none is already won when it starts.
+6. Every puzzle can be won with the keys, a generated one from any position, and none is already won when it starts.
 7. The first puzzle is a quarrel by the first lamp, and an embrace by the second.
 
 ## Other rules
@@ -22,5 +22,5 @@
 - A restart can be undone.
 - A puzzle's number always gives the same puzzle. Puzzles 2 and 3 have three puppets, 4 to 6 have four, 7 to 9 have five, and the rest have six.
 - A generated answer uses all three rails. Each puppet casts at least two thirds of its shadow alone by one lamp, and a fifth by the other. All but two at most have a third of their shadow merged with others' by some lamp.
-- Any puzzle can be opened without winning the one before. Each is kept as it was left until the program ends, and nothing is saved.
+- Any puzzle can be opened without winning the one before. Each is kept as it was left until the program ends, and nothing is saved. It opens with the first puppet picked, the first lamp lit, and both shadow and target shown.
 - In a window that's too small, the keys do nothing but quit.

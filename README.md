@@ -32,15 +32,30 @@ Below the screen are the rails, seen from above, and the lamps. The first lamp p
 | q | Quits |
 
 ## What's proved
+The proofs begin after a key has been turned into an action, and stop before anything is drawn.
 - Puppets on one rail never overlap, and none hangs past a rail's end.
-- A move changes only the puppet that it's given, a refused move changes nothing, and no puppet is ever lost. Undo brings back the arrangement from before the last move.
-- A slide goes to the next spot where the puppet fits. A slide or a change of rail is refused only if there's no room that way, or on that rail.
+- The picked puppet always exists. A move changes only that puppet, a refused move changes nothing, and no puppet is ever lost.
+- A slide goes to the next spot where the puppet fits, and a long one goes five such spots, or as many as there are. A change of rail goes to the first rail that way with room, at the spot that keeps the shadow closest. A flip mirrors the puppet in place.
+- A move is refused exactly when the puzzle is won, or there's no room that way.
+- Undo brings back the arrangement from before the last move or restart. A restart brings back the first one. Turning to another puzzle loses no arrangement, and nothing that could be undone.
 - Each solid square of a puppet casts a block of its rail's size, shifted by its rail's amount, and nothing else is dark. Nearer the lamps, both numbers are larger.
-- An arrangement wins exactly when both outlines match the targets on every square, which is exactly when no square is missing or stray.
-- The targets are the shadows of a legal arrangement. That it has the player's puppets, and that the puzzle doesn't start solved, is checked each time a puzzle is made.
+- The game is won exactly when both outlines match the targets on every square, which is exactly when no square is missing or stray.
+- Each lamp's counts are the numbers of its missing and stray squares. A scene counts as matched exactly when it has none, and both do exactly when the game is won.
+- The targets are the shadows of a legal arrangement, and a hint gives the picked puppet's rail in it.
+- Every generated puzzle can be won by picking and moving puppets, from its start or from any other position. The proof is a player that knows the answer, in src/solver.stet.
+- A generated puzzle has as many puppets as its number calls for, and its answer uses all three rails.
+
+Only the proofs of winning and of the picked puppet rule out a panic, and only the first of those rules out an endless loop. The others are about calls that return.
+
+## What's checked each time a puzzle is made
+It's proved that no puzzle is given out without passing these checks.
+- The answer has the player's puppets, and the puzzle doesn't start solved.
+- In a generated answer, every puppet shows by both lamps, and all but two at most are tangled with others. That this check measures shadows rightly is only tested, by measuring a sample of answers another way.
 
 ## What's only tested
-- That the keys can reach a win. The first puzzle is played by its keys, and a sample of generated ones by a player that knows the answer.
-- That the generator finds a puzzle, in which every puppet shows by both lamps.
+- That the first puzzle can be won. A test plays it by its keys.
+- That the generator finds a puzzle. It tries until one passes the checks, and isn't proved to end.
+- That a number still gives the puzzle that it always has. Puzzles 1 to 40 and two much later ones are recorded in src/series.tests.
 - Reading the puppets' drawings, and the pictures of the quarrel and the embrace.
-- Which move each key makes, which rail and spot a puppet changes to, restarting, the counts of wrong squares, and all that's drawn.
+- What each key does, and that the lamps take turns after a win.
+- All that's drawn: the marks' colors and glyphs, the picked puppet's lighter shadow, the rails, and the words of the scores, the hints and the sidebar.
