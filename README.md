@@ -45,7 +45,7 @@ The proofs begin after a key has been turned into an action, and stop before any
 - Every generated puzzle can be won by picking and moving puppets, from its start or from any other position. The proof is a player that knows the answer, in src/solver.stet.
 - A generated puzzle has as many puppets as its number calls for, and its answer uses all three rails.
 
-Only the proofs of winning and of the picked puppet rule out a panic, and only the first of those rules out an endless loop. The others are about calls that return.
+The player in src/solver.stet is proved to finish without a panic. The other proofs are about calls that return, and the program as a whole isn't proved free of panics.
 
 ## What's checked each time a puzzle is made
 It's proved that no puzzle is given out without passing these checks.
