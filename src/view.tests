@@ -237,6 +237,12 @@ test "the sidebar lists the cast, and points to the puppet that's picked" {
   expect text.contains("▸4 heart    middle")
 }
 
+test "a long puzzle number is shown in full" {
+  number = each(999_999_999_999, 1_799_356_701_123, Int.max_value())
+  var player = Player.new(number: number)
+  expect player.press("").text().lines()[0].trim_end().ends_with(" {number}")
+}
+
 test "a shadow is only said to miss the screen by the lamp that pushes it off" {
   var player = Player.new(number: 12)
   expect status(player.press("2{down}{down},")).starts_with("Cover")
