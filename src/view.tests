@@ -3,6 +3,7 @@ import extra/tui { Color, Frame }
 import ./game { Move }
 import ./light { Lamp }
 import ./puzzle { Mark }
+import ./series { Number }
 import ./stage { Pose }
 
 const up = "\x1b[A"
@@ -21,6 +22,12 @@ fn Player.new(size: (Int, Int) = (80, 24), number: Int = 1) -> Player {
 fn Player.press(edit self, keys: Str) -> Frame {
   @session.send_keys(keys)
   @session.render((edit provider) => with ui.View = edit provider { show(edit @app, @palette) })
+}
+
+// Turns a test's generated choices into a short run of the game's keys.
+fn keys_for(choices: [u8]) -> Text {
+  keys = [up, down, left, right, ",", ".", "f", "\t", " ", "u", "r", "h", "n", "p", "v"]
+  choices.first_items(30).map(choice => keys[choice % keys.size]).join("")
 }
 
 // The colors of the cotton's squares as a player sees them, by rows from the top.
@@ -386,4 +393,34 @@ test "in a larger window, the whole theater is in the middle" {
     indented = " ".repeat(10) + line
     expect large.lines()[3 + row].trim_end() == indented.trim_end()
   }
+}
+
+// Which cells of a frame have anything on them.
+fn inked_cells(frame: Frame) -> List<(Int, Int)> {
+  var cells = List<(Int, Int)>()
+  for row, line in frame.text().lines() {
+    for column, char in line.char_list() {
+      if char != ' ' { cells.push((column, row)) }
+    }
+  }
+
+  cells
+}
+
+test "in any puzzle, nothing is cut off by the window, and no part draws over another" (
+  number: Number,
+  choices: List<u8>,
+) {
+  var player = Player.new(number: number)
+  _ = player.press(keys_for(choices))
+
+  // A frame drops what doesn't fit, so each part gets one of its own with room to spare.
+  var parts = List.filled(3, Frame.new((120, 40)))
+  cotton.draw(edit parts[0], player.app, :plain)
+  backstage.draw(edit parts[1], player.app, :plain, top: cotton.cotton_rows)
+  sidebar.draw(edit parts[2], player.app)
+
+  cells = parts.flat_map(part => inked_cells(part))
+  expect cells.filter(((column, row)) => column >= 80 or row >= 24) == []
+  expect Set.of(cells).size == cells.size
 }
