@@ -21,6 +21,7 @@
 - A puzzle that's won takes no more moves until it's undone or restarted, and its lamps take turns every two seconds.
 - A restart can be undone.
 - A puzzle's number always gives the same puzzle. Puzzles 2 and 3 have three puppets, 4 to 6 have four, 7 to 9 have five, and the rest have six.
+- A puzzle's number is always shown in full. From 13 digits on, it takes the place of the word "Puzzle".
 - A generated answer uses all three rails. Each puppet casts at least two thirds of its shadow alone by one lamp, and a fifth by the other. All but two at most have a third of their shadow merged with others' by some lamp.
 - Any puzzle can be opened without winning the one before. Each is kept as it was left until the program ends, and nothing is saved. It opens with the first puppet picked, the first lamp lit, and both shadow and target shown.
 - In a window that's too small, the keys do nothing but quit.

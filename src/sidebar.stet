@@ -2,6 +2,7 @@
 import extra/tui { Frame, Run, Style }
 import ./app { App, Notice }
 import ./light { screen_width }
+import ./series { Number }
 
 const left = screen_width + 1
 const width = 19
@@ -16,7 +17,7 @@ const keys: List<Text> = [
 ]
 
 pub fn draw(edit frame: Frame, app: App) {
-  frame.put(left, 0, "Puzzle {app.number}", Style { bold: true })
+  frame.put(left, 0, title(app.number), Style { bold: true })
   frame.put(left, 1, app.look.caption, Style { dim: true })
   for index, hung in app.game.stage.puppets {
     pointer = if index == app.picked { "▸" } else { " " }
@@ -32,6 +33,12 @@ pub fn draw(edit frame: Frame, app: App) {
   for row, line in tui.wrap([status(app)], width) { frame.put_row(left, 9 + row, line) }
   for row, line in keys { frame.put(left, 14 + row, line, Style { dim: true }) }
   frame.put(left, 23, "n p puzzle  q quit", Style { dim: true })
+}
+
+// The largest number just fits by itself.
+fn title(number: Number) -> Text {
+  full = "Puzzle {number}"
+  if full.size <= width { full } else { "{number}" }
 }
 
 // Each of these has to fit in five lines.
