@@ -33,6 +33,12 @@ pub type App {
   // These are what solver.stet needs, to win any generated puzzle.
   claim @number == 1 or is_small_cast(@game.puzzle.start.puppets)
   claim every number, kept in @set_aside { number == 1 or is_small_cast(kept.puzzle.start.puppets) }
+  // What's done in one puzzle never touches another.
+  claim every method except [turn] {
+    @number == old @number and @game.puzzle == old @game.puzzle and @set_aside == old @set_aside
+  }
+  // Picking, looking and asking for a hint move nothing, and lose nothing that could be undone.
+  claim every method except [turn, play, undo, restart] { @game == old @game }
 
 // The player's attempt at a puzzle, or none if it hasn't been opened.
 spec fn App.game_at(self, number: Number) -> Game? {
@@ -41,7 +47,16 @@ spec fn App.game_at(self, number: Number) -> Game? {
 }
 
 spec fn is_at_start(game: Game, puzzle: Puzzle) -> Bool {
-  game.puzzle.value == puzzle and game.stage == puzzle.start
+  game.puzzle.value == puzzle and game.stage == puzzle.start and game.history().is_empty()
+}
+
+// One undo takes back whatever changed, and all that could be undone before still can be.
+spec fn is_undoable(before: Game, after: Game) -> Bool {
+  if after.stage == before.stage {
+    after.history() == before.history()
+  } else {
+    after.history() == before.history() + [Frozen.of(before.stage)]
+  }
 }
 
 pub fn App.new(number: Number) -> App {
@@ -95,6 +110,7 @@ pub fn App.play(edit self, move: Move) {
   spec before = old @game.stage.puppets
   claim @picked == old @picked and @game.puzzle == old @game.puzzle
   claim moves_only(@picked, before, @game.stage.puppets)
+  claim is_undoable(old @game, @game)
   claim if (old @game).is_won() {
     @game == old @game and @notice == :already_won
   } else {
@@ -110,10 +126,20 @@ pub fn App.play(edit self, move: Move) {
 }
 
 pub fn App.undo(edit self) {
+  claim if (old @game).history().is_empty() {
+    @game == old @game and @notice == :nothing_to_undo
+  } else {
+    (old @game).history() == @game.history() + [Frozen.of(@game.stage)] and @notice == old @notice
+  }
+
   if not @game.undo() { @notice = :nothing_to_undo }
 }
 
-pub fn App.restart(edit self) { @game.restart() }
+pub fn App.restart(edit self) {
+  claim @game.stage == @game.puzzle.start and is_undoable(old @game, @game)
+
+  @game.restart()
+}
 
 pub fn App.ask_for_hint(edit self) {
   claim @notice == :hint(@game.puzzle.hidden().puppets[@picked].pose.rail)

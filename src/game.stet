@@ -13,6 +13,9 @@ pub type Game {
   claim has_same_puppets(@stage, @puzzle.start)
   claim every earlier in @past { has_same_puppets(earlier.value, @puzzle.start) }
 
+// The arrangements that undo can bring back, from the oldest, for other modules' claims.
+pub spec fn Game.history(self) -> [Frozen<Stage>] { @past }
+
 pub fn Game.new(take puzzle: Puzzle) -> Game {
   claim result.puzzle.value == puzzle and result.stage == puzzle.start and result.past.is_empty()
 
