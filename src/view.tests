@@ -1,15 +1,45 @@
 // A Session runs the view with no terminal.
+import random
 import extra/tui { Color, Frame }
+import ./app { Look }
 import ./game { Move }
 import ./light { Lamp }
 import ./puzzle { Mark }
 import ./series { Number }
-import ./stage { Pose }
+import ./stage { Pose, Stage }
 
 const up = "\x1b[A"
 const down = "\x1b[B"
 const right = "\x1b[C"
 const left = "\x1b[D"
+
+// Every key but q.
+const all_keys: List<Text> = [
+  up,
+  down,
+  left,
+  right,
+  "\x1b[1;2D",
+  "\x1b[1;2C",
+  ",",
+  ".",
+  "f",
+  "\t",
+  "\x1b[Z",
+  "1",
+  "2",
+  "3",
+  "4",
+  "5",
+  "6",
+  " ",
+  "v",
+  "h",
+  "u",
+  "r",
+  "n",
+  "p",
+]
 
 type Player { app: App, session: ui.Session, palette: ColorSupport = :ansi256 }
 
@@ -26,8 +56,7 @@ fn Player.press(edit self, keys: Str) -> Frame {
 
 // Turns a test's generated choices into a short run of the game's keys.
 fn keys_for(choices: [u8]) -> Text {
-  keys = [up, down, left, right, ",", ".", "f", "\t", " ", "u", "r", "h", "n", "p", "v"]
-  choices.first_items(30).map(choice => keys[choice % keys.size]).join("")
+  choices.first_items(30).map(choice => all_keys[choice % all_keys.size]).join("")
 }
 
 // The colors of the cotton's squares as a player sees them, by rows from the top.
@@ -164,6 +193,55 @@ test "each key makes its one move, and changes nothing else" {
   expected.play(move)
   _ = player.press(key)
   expect player.app == expected and expected.notice is none
+}
+
+// What a player expects of the keys, from README.md and NOTES.md. Where a move takes a puppet is
+// proved, so the model is told that.
+type Model {
+  number: Number,
+  picked: Int = 0,
+  lamp: Lamp = :first,
+  look: Look = :compared,
+  // Each opened puzzle's arrangements, from its start to the present one.
+  trails: Map<Number, List<Stage>>,
+}
+
+fn Model.new(number: Number, take trails: Map<Number, List<Stage>> = Map()) -> Model {
+  if not trails.has(number) { trails[number] = [series.puzzle_at(number).start] }
+  Model { number, trails }
+}
+
+fn Model.press(edit self, key: Str, moved: Stage) {
+  edit trail = @trails.get(@number) else panic("the puzzle is open")
+  count = trail[0].puppets.size
+  match key {
+    "1" | "2" | "3" | "4" | "5" | "6" => if key[0] - '1' < count { @picked = key[0] - '1' }
+    "\t" => @picked = (@picked + 1) % count
+    "\x1b[Z" => @picked = (@picked + count - 1) % count
+    " " => @lamp = if @lamp is :first { :second } else { :first }
+    "v" => @look = [Look.target, :shadow, :compared][Int(@look)]
+    "h" => {}
+    "u" => if trail.size > 1 { _ = trail.pop() }
+    "r" => if trail.last() != trail[0] { trail.push(trail[0]) }
+    "n" => self = Model.new(@number + 1, @trails)
+    "p" => if @number > 1 { self = Model.new(@number - 1, @trails) }
+    else => if trail.last() != moved { trail.push(moved) }
+  }
+}
+
+test "a long run of keys does what a plain model does" (seed: Int) {
+  var rng = random.new(seed)
+  number = rng.between(1, 12)
+  var player = Player.new(number: number), model = Model.new(number)
+  for _ in 0..60 {
+    key = all_keys[rng.below(all_keys.size)]
+    _ = player.press(key)
+    app = player.app
+    model.press(key, app.game.stage)
+    expect (app.number, app.picked, app.lamp, app.look)
+      == (model.number, model.picked, model.lamp, model.look)
+    expect model.trails.get(app.number) is some(trail) and trail.last() == app.game.stage
+  }
 }
 
 test "a hint names the answer's rail in the puzzle that's open, wherever the puppet is now" {
