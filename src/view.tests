@@ -502,3 +502,39 @@ test "in any puzzle, nothing is cut off by the window, and no part draws over an
   expect cells.filter(((column, row)) => column >= 80 or row >= 24) == []
   expect Set.of(cells).size == cells.size
 }
+
+// The text in some columns of one row.
+fn text_at(frame: Frame, row: Int, column: Int, width: Int) -> Text {
+  line = frame.text().lines()[row].pad_end(80)
+  line.char_list()[column..column + width].map(char => "{char}").join("")
+}
+
+test "whatever is pressed, every puppet is listed, and is drawn where it hangs" (
+  choices: List<u8>,
+) {
+  var player = Player.new(number: each(1, 12))
+  frame = player.press(keys_for(choices))
+  for index, hung in player.app.game.stage.puppets {
+    rail = hung.pose.rail
+    listed = text_at(frame, 2 + index, 62, 18).words().list().join(" ")
+    expect listed == "{index + 1} {hung.puppet.name} {rail.name}"
+
+    rail_start = [0, 15, 20][Int(rail)]
+    batten = text_at(frame, 20 + Int(rail), rail_start + hung.pose.left, hung.puppet.width)
+    expect batten.starts_with("[") and batten.contains("{index + 1}") and batten.ends_with("]")
+  }
+}
+
+test "the sidebar lists the keys" {
+  var player = Player.new(number: 12)
+  frame = player.press("")
+  expect [14, 15, 16, 17, 18, 19, 23].map(row => text_at(frame, row, 61, 19)) == [
+    "←→ slide  , . by 5 ",
+    "↑↓ rail   f flip   ",
+    "Tab next puppet    ",
+    "Space other lamp   ",
+    "u undo    r restart",
+    "v view    h hint   ",
+    "n p puzzle  q quit ",
+  ]
+}
