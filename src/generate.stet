@@ -28,7 +28,9 @@ pub fn from_seed(seed: Int, size: CastSize) -> Puzzle {
     cast = rng.sample(troupe, size).map(puppet => Frozen.of(puppet))
     answer = scatter(edit rng, cast) else continue
     if not is_fair(answer) or tangled_count(answer) < size - 2 { continue }
-    return Puzzle.of(line_up(cast), answer) else continue
+
+    // It can't start solved, since a fair shadow from the near rail is taller than the line-up.
+    return Puzzle.of(line_up(cast), answer) else panic("the line-up and the answer make no puzzle")
   }
 }
 

@@ -7,6 +7,18 @@ test "every prop fits the line-up and the screen, and looks different when it's 
   expect lines.any(line => line.bytes.reversed() != line.bytes)
 }
 
+test "a prop that shows fairly from the near rail reaches higher than any line-up" {
+  puppet = Frozen.of(troupe[each(0..troupe.size)])
+  is_flipped = each(false, true)
+  for left in 0..=Rail.near.length - puppet.width {
+    hung = Hung { puppet, pose: Pose { rail: :near, left, is_flipped } }
+    if not is_fair(stage_of([hung])) { continue }
+    columns = List.filled_by(screen_width, x => x)
+    rows = List.filled_by(screen_height, y => y).filter(y => y >= screen_height / 3)
+    expect Lamp.all.any(lamp => columns.any(x => rows.any(y => shades(hung, lamp, x, y))))
+  }
+}
+
 test "every prop's name fits its column in the sidebar" {
   expect props[each(0..props.size)].name.size <= 8
 }
