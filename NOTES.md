@@ -4,19 +4,20 @@
 - **Can a puppet be raised or lowered?** The spec lists sliding, flipping and changing rails, so it can't. Each hangs at a fixed height.
 - **When do two puppets overlap?** Here, when they share any stretch of a rail, even if one hangs above the other. That's the stricter reading, and it can be seen on the plan of the rails.
 - **Are both scenes seen at once?** There's one screen, so it shows one lamp's scene at a time. The counts of wrong squares are shown for both.
+- **Does it have to be as exact without colors?** The spec marks wrong shadow by color, so here it doesn't. One glyph marks a cell of two squares, even if only one is wrong, and the picked puppet's shadow looks like the rest. Marking each square would take a glyph for each of 16 pairs, or a window of 44 rows.
 
 ## Rules that must always hold
 1. Puppets on one rail never overlap, and none hangs past the end of its rail.
 2. A move changes only the puppet that I picked, and a move that's refused changes nothing.
 3. A shadow is its puppet, enlarged and shifted by its rail's whole numbers. Nearer the lamps, it's larger and shifts farther.
 4. I win exactly when both lamps' outlines match their targets square for square, whichever arrangement does it.
-5. A square is marked missing or stray only if it is, and every wrong square is marked.
+5. A square is marked missing or stray only if it is, and every wrong square is marked. Without colors, that goes for each cell of two squares.
 6. Every puzzle can be won with the keys, a generated one from any position, and none is already won when it starts.
 7. The first puzzle is a quarrel by the first lamp, and an embrace by the second.
 
 ## Other rules
 - A sliding puppet hops over its neighbors to the next spot where it fits.
-- A puppet that changes rails takes the free spot that keeps its shadow closest to where it was, and passes over a rail that has no room.
+- A puppet that changes rails takes the free spot that keeps the point midway between its two shadows closest to where it was, so by either lamp its shadow jumps sideways. It passes over a rail that has no room.
 - The lamps stand on the floor, so shadows grow upward. Shadow that falls above the screen or beside it isn't judged.
 - A puzzle that's won takes no more moves until it's undone or restarted, and its lamps take turns every two seconds.
 - A restart can be undone.

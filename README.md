@@ -8,7 +8,7 @@ A shadow puzzle for the terminal. Flat puppets hang on three rails behind a cott
 It needs a window of at least 80 by 24, and looks best with 256 colors.
 
 ## Playing
-**Blue** is shadow that's missing, **red** is stray shadow, and **black** is right. The puppet that you've picked is lighter: gray where it's right, and orange where it strays. Without colors, missing is `░`, stray is `x`, and a cell with both is `*`. Only the outline is judged, so any arrangement that matches both targets wins.
+**Blue** is shadow that's missing, **red** is stray shadow, and **black** is right. The puppet that you've picked is lighter: gray where it's right, and orange where it strays, or magenta with 16 colors. Without colors, it isn't lighter, and a mark fills its whole cell of two squares: missing is `░`, stray is `x`, and a cell with both is `*`. Only the outline is judged, so any arrangement that matches both targets wins.
 
 Below the screen are the rails, seen from above, and the lamps. The first lamp pushes shadows to the right, and the second to the left.
 
@@ -35,9 +35,10 @@ Below the screen are the rails, seen from above, and the lamps. The first lamp p
 The proofs begin after a key has been turned into an action, and stop before anything is drawn.
 - Puppets on one rail never overlap, and none hangs past a rail's end.
 - The picked puppet always exists. A move changes only that puppet, a refused move changes nothing, and no puppet is ever lost.
-- A slide goes to the next spot where the puppet fits, and a long one goes five such spots, or as many as there are. A change of rail goes to the first rail that way with room, at the spot that keeps the shadow closest. A flip mirrors the puppet in place.
+- A slide goes to the next spot where the puppet fits, and a long one goes five such spots, or as many as there are. A change of rail goes to the first rail that way with room, at the spot that keeps the point midway between its two shadows closest. A flip mirrors the puppet in place.
 - A move is refused exactly when the puzzle is won, or there's no room that way.
-- Undo brings back the arrangement from before the last move or restart. A restart brings back the first one. Turning to another puzzle loses no arrangement, and nothing that could be undone.
+- Undo brings back the arrangement from before the last move or restart. A restart brings back the first one.
+- Picking, changing the lamp or the view, asking for a hint and turning to another puzzle lose no arrangement, and nothing that could be undone. Nothing that's done in one puzzle changes another.
 - Each solid square of a puppet casts a block of its rail's size, shifted by its rail's amount, and nothing else is dark. Nearer the lamps, both numbers are larger.
 - The game is won exactly when both outlines match the targets on every square, which is exactly when no square is missing or stray.
 - Each lamp's counts are the numbers of its missing and stray squares. A scene counts as matched exactly when it has none, and both do exactly when the game is won.
@@ -55,7 +56,9 @@ It's proved that no puzzle is given out without passing these checks.
 ## What's only tested
 - That the first puzzle can be won. A test plays it by its keys.
 - That the generator finds a puzzle. It tries until one passes the checks, and isn't proved to end.
+- That a puzzle's two targets differ from each other.
 - That a number still gives the puzzle that it always has. Puzzles 1 to 40 and two much later ones are recorded in src/series.tests.
+- The rails' lengths, and the numbers in the table above. The proofs take them from the code.
 - Reading the puppets' drawings, and the pictures of the quarrel and the embrace.
 - What each key does, and that the lamps take turns after a win.
-- All that's drawn: the marks' colors and glyphs, the picked puppet's lighter shadow, the rails, and the words of the scores, the hints and the sidebar.
+- All that's drawn: the marks' colors and glyphs, the picked puppet's lighter shadow, the rails, and the words of the scores, the hints and the sidebar. Also that it all fits the window.
