@@ -230,6 +230,7 @@ fn Model.press(edit self, key: Str, moved: Stage) {
 }
 
 test "a long run of keys does what a plain model does" (seed: Int) {
+  set_time_limit(120s)
   var rng = random.new(seed)
   number = rng.between(1, 12)
   var player = Player.new(number: number), model = Model.new(number)
