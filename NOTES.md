@@ -1,10 +1,7 @@
 # Notes
 
 ## Open questions about the spec
-- **Can a puppet be raised or lowered?** The spec lists sliding, flipping and changing rails, so it can't. Each hangs at a fixed height.
-- **When do two puppets overlap?** Here, when they share any stretch of a rail, even if one hangs above the other. That's the stricter reading, and it can be seen on the plan of the rails.
-- **Are both scenes seen at once?** There's one screen, so it shows one lamp's scene at a time. The counts of wrong squares are shown for both.
-- **Does it have to be as exact without colors?** The spec marks wrong shadow by color, so here it doesn't. One glyph marks a cell of two squares, even if only one is wrong, and the picked puppet's shadow looks like the rest. Marking each square would take a glyph for each of 16 pairs, or a window of 44 rows.
+None.
 
 ## Rules that must always hold
 1. Puppets on one rail never overlap, and none hangs past the end of its rail.
@@ -14,8 +11,14 @@
 5. A square is marked missing or stray only if it is, and every wrong square is marked. Without colors, that goes for each cell of two squares.
 6. Every puzzle can be won with the keys, a generated one from any position, and none is already won when it starts.
 7. The first puzzle is a quarrel by the first lamp, and an embrace by the second.
+8. While any puzzle is under way, no single key but Ctrl-C ends the program without asking. A puzzle is under way if it isn't won and its arrangement differs from its first one, whether it's on the screen or was left by n or p.
+9. Being asked and saying no changes no puzzle, and loses nothing that I could undo.
 
 ## Other rules
+- A puppet can't be raised or lowered. Each hangs at a fixed height.
+- Two puppets overlap when they share any stretch of a rail, even if one hangs above the other.
+- One scene shows at a time. The counts of wrong squares are shown for both.
+- Without colors, the picked puppet's shadow needn't look different from the rest.
 - A sliding puppet hops over its neighbors to the next spot where it fits.
 - A puppet that changes rails takes the free spot that keeps the point midway between its two shadows closest to where it was, so by either lamp its shadow jumps sideways. It passes over a rail that has no room.
 - The lamps stand on the floor, so shadows grow upward. Shadow that falls above the screen or beside it isn't judged.
@@ -25,4 +28,7 @@
 - A puzzle's number is always shown in full. From 13 digits on, it takes the place of the word "Puzzle".
 - A generated answer uses all three rails. Each puppet casts at least two thirds of its shadow alone by one lamp, and a fifth by the other. All but two at most have a third of their shadow merged with others' by some lamp.
 - Any puzzle can be opened without winning the one before. Each is kept as it was left until the program ends, and nothing is saved. It opens with the first puppet picked, the first lamp lit, and both shadow and target shown.
-- In a window that's too small, the keys do nothing but quit.
+- q quits at once if no puzzle is under way. Otherwise it asks, saying how many are, that they'll be lost, and that y quits.
+- While the question is up, y quits with status 0, and q leaves it up. Any other key but Ctrl-C takes it away and does nothing else. Only a key answers it: it outlasts a resize, a paste, and a won puzzle's lamps taking turns.
+- Ctrl-C and signals end the program at once, even while it's asking.
+- In a window that's too small, the keys do nothing but quit, ask and answer. It shows as much of the question as fits.
