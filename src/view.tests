@@ -424,6 +424,37 @@ test "without colors, missing and stray shadow have different glyphs" {
   }
 }
 
+test "without colors, the twelve pairs with a wrong square all look different" {
+  // Rows and columns count from 1, and the upper square comes first.
+  cells: List<(Int, Int, Mark, Mark)> = [
+    (1, 8, :stray, :stray),
+    (1, 4, :light, :stray),
+    (2, 22, :stray, :light),
+    (4, 24, :shadow, :stray),
+    (9, 12, :stray, :shadow),
+    (1, 45, :missing, :missing),
+    (1, 41, :light, :missing),
+    (2, 29, :missing, :light),
+    (4, 27, :shadow, :missing),
+    (9, 50, :missing, :shadow),
+    (3, 24, :stray, :missing),
+    (3, 27, :missing, :stray),
+  ]
+
+  var player = Player.new()
+  player.palette = each(:plain, :no_color)
+  frame = player.press("")
+  game = player.app.game
+  for (row, column, upper, lower) in cells {
+    expect game.puzzle.mark(game.stage, :first, column - 1, 41 - 2 * row) == upper
+    expect game.puzzle.mark(game.stage, :first, column - 1, 40 - 2 * row) == lower
+  }
+
+  looks = cells.map(((row, column, _, _)) => text_at(frame, row - 1, column - 1, 1))
+  expect looks[0] == "x" and looks[5] == "░"
+  expect Set.of(looks).size == 12
+}
+
 // The words in a lamp's corner, below its title.
 fn score(frame: Frame, lamp: Lamp) -> Text {
   column = if lamp is :first { 0 } else { 46 }
