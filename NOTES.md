@@ -8,7 +8,7 @@ None.
 2. A move changes only the puppet that I picked, and a move that's refused changes nothing.
 3. A shadow is its puppet, enlarged and shifted by its rail's whole numbers. Nearer the lamps, it's larger and shifts farther.
 4. I win exactly when both lamps' outlines match their targets square for square, whichever arrangement does it.
-5. A square is marked missing or stray only if it is, and every wrong square is marked. Without colors, that goes for each cell of two squares.
+5. A square is marked missing or stray only if it is, and every wrong square is marked, with or without colors.
 6. Every puzzle can be won with the keys, a generated one from any position, and none is already won when it starts.
 7. The first puzzle is a quarrel by the first lamp, and an embrace by the second.
 8. While any puzzle is under way, no single key but Ctrl-C ends the program without asking. A puzzle is under way if it isn't won and its arrangement differs from its first one, whether it's on the screen or was left by n or p.

@@ -53,6 +53,21 @@ fn cell(upper: Square, lower: Square, lamp: Lamp, palette: ColorSupport) -> Run 
   Run { text: if color == background { " " } else { "▀" }, style: Style { color, background } }
 }
 
+// In any palette, cells that look alike have the same marks in the same halves. So a right square
+// can't be taken for a wrong one, nor a wrong one for anything else.
+pub proof fn cell_tells_both_marks(
+  upper: Square,
+  lower: Square,
+  lamp: Lamp,
+  palette: ColorSupport,
+) {
+  claim every other_upper: Square, other_lower: Square, other_lamp: Lamp {
+    if cell(upper, lower, lamp, palette) == cell(other_upper, other_lower, other_lamp, palette) {
+      upper.mark == other_upper.mark and lower.mark == other_lower.mark
+    }
+  }
+}
+
 // The picked puppet's shadow is lighter than the others. Blue and red are easy to tell apart for
 // most people who are color-blind.
 table rich_color(mark: Mark, is_picked: Bool, lamp: Lamp) -> Color {
