@@ -8,7 +8,16 @@ A shadow puzzle for the terminal. Flat puppets hang on three rails behind a cott
 It needs a window of at least 80 by 24, and looks best with 256 colors.
 
 ## Playing
-**Blue** is shadow that's missing, **red** is stray shadow, and **black** is right. The puppet that you've picked is lighter: gray where it's right, and orange where it strays, or magenta with 16 colors. Without colors, it isn't lighter, and a mark fills its whole cell of two squares: missing is `░`, stray is `x`, and a cell with both is `*`. Only the outline is judged, so any arrangement that matches both targets wins.
+**Blue** is shadow that's missing, **red** is stray shadow, and **black** is right. The puppet that you've picked is lighter: gray where it's right, and orange where it strays, or magenta with 16 colors. Only the outline is judged, so any arrangement that matches both targets wins.
+
+A terminal's cell holds two squares, one above the other. Without colors, as with `NO_COLOR=1`, the picked puppet isn't lighter, and each pair of squares has its own glyph. Dots are missing shadow, and a cross or a stroke is stray shadow, each in its own half of the cell. If the other half is right shadow, the dots are denser, and the cross is upright.
+
+| Upper square | Over lit | Over right shadow | Over missing | Over stray |
+|-|-|-|-|-|
+| lit | blank | `▄` | `⢄` | `ₓ` |
+| right shadow | `▀` | `█` | `⣤` | `₊` |
+| missing | `⠑` | `⠛` | `░` | `¡` |
+| stray | `ˣ` | `⁺` | `!` | `x` |
 
 Below the screen are the rails, seen from above, and the lamps. The first lamp pushes shadows to the right, and the second to the left.
 
@@ -32,7 +41,7 @@ Below the screen are the rails, seen from above, and the lamps. The first lamp p
 | q | Quits |
 
 ## What's proved
-The proofs begin after a key has been turned into an action, and stop before anything is drawn.
+The proofs begin after a key has been turned into an action, and stop before anything is put on the screen.
 - Puppets on one rail never overlap, and none hangs past a rail's end.
 - The picked puppet always exists. A move changes only that puppet, a refused move changes nothing, and no puppet is ever lost.
 - A slide goes to the next spot where the puppet fits, and a long one goes five such spots, or as many as there are. A change of rail goes to the first rail that way with room, at the spot that keeps the point midway between its two shadows closest. A flip mirrors the puppet in place.
@@ -42,6 +51,7 @@ The proofs begin after a key has been turned into an action, and stop before any
 - Each solid square of a puppet casts a block of its rail's size, shifted by its rail's amount, and nothing else is dark. Nearer the lamps, both numbers are larger.
 - The game is won exactly when both outlines match the targets on every square, which is exactly when no square is missing or stray.
 - Each lamp's counts are the numbers of its missing and stray squares. A scene counts as matched exactly when it has none, and both do exactly when the game is won.
+- With or without colors, two cells are given the same glyph and colors only if their upper squares have the same mark, and so do their lower ones.
 - The targets are the shadows of a legal arrangement, and a hint gives the picked puppet's rail in it.
 - Every generated puzzle can be won by picking and moving puppets, from its start or from any other position. The proof is a player that knows the answer, in src/solver.stet.
 - A generated puzzle has as many puppets as its number calls for, and its answer uses all three rails.
@@ -61,4 +71,4 @@ It's proved that no puzzle is given out without passing these checks.
 - The rails' lengths, and the numbers in the table above. The proofs take them from the code.
 - Reading the puppets' drawings, and the pictures of the quarrel and the embrace.
 - What each key does, and that the lamps take turns after a win.
-- All that's drawn: the marks' colors and glyphs, the picked puppet's lighter shadow, the rails, and the words of the scores, the hints and the sidebar. Also that it all fits the window.
+- All that's drawn: which colors and glyphs the marks have, that each cell is drawn from its own two squares, the picked puppet's lighter shadow, the rails, and the words of the scores, the hints and the sidebar. Also that it all fits the window.

@@ -90,16 +90,23 @@ table basic_color(mark: Mark, is_picked: Bool) -> Color {
   :stray   | true  => :magenta
 }
 
-// Without colors, a wrong square marks its whole cell.
+// Without colors, missing shadow is dots, and stray shadow is a cross or a stroke, each in its own
+// half of the cell.
 table glyph(upper: Mark, lower: Mark) -> Str {
-  :missing | :stray   => "*"
-  :stray   | :missing => "*"
-  :missing | _        => "░"
-  _        | :missing => "░"
-  :stray   | _        => "x"
-  _        | :stray   => "x"
-  :shadow  | :shadow  => "█"
+  :light   | :light   => " "
   :shadow  | :light   => "▀"
   :light   | :shadow  => "▄"
-  :light   | :light   => " "
+  :shadow  | :shadow  => "█"
+  :missing | :missing => "░"
+  :missing | :light   => "⠑"
+  :light   | :missing => "⢄"
+  :missing | :shadow  => "⠛"
+  :shadow  | :missing => "⣤"
+  :stray   | :stray   => "x"
+  :stray   | :light   => "ˣ"
+  :light   | :stray   => "ₓ"
+  :stray   | :shadow  => "⁺"
+  :shadow  | :stray   => "₊"
+  :stray   | :missing => "!"
+  :missing | :stray   => "¡"
 }

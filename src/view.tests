@@ -405,21 +405,31 @@ test "the lamps take turns once the puzzle is won, and not before" {
   }
 }
 
-test "without colors, missing and stray shadow have different glyphs" {
+// README.md's list of glyphs. Its rows are the upper square, and its columns the lower one, both in
+// the order lit, right shadow, missing, stray.
+const legend: List<Text> = [" ▄⢄ₓ", "▀█⣤₊", "⠑⠛░¡", "ˣ⁺!x"]
+
+test "without colors, the scores have the glyphs for missing and stray shadow" {
   var player = Player.new()
   player.palette = each(:plain, :no_color)
   text = player.press("").text()
   expect text.contains("░ 526 missing") and text.contains("x 414 stray")
+}
 
-  game = player.app.game
-  for row, line in text.lines()[..20] {
-    for x, char in line.pad_end(80).char_list()[..60] {
-      marks = [39, 38].map(y => game.puzzle.mark(game.stage, :first, x, y - 2 * row))
-      expect (char is '░' | '*') == marks.has(:missing)
-      expect (char is 'x' | '*') == marks.has(:stray)
-      if marks.has(:missing) or marks.has(:stray) { continue }
-      expect (char is '█' | '▀') == (marks[0] == :shadow)
-      expect (char is '█' | '▄') == (marks[1] == :shadow)
+test "without colors, whatever is pressed, every cell has the glyph for its two squares" (
+  choices: List<u8>,
+) {
+  var player = Player.new(number: each(1, 12))
+  player.palette = each(:plain, :no_color)
+  for keys in ["", keys_for(choices).replace("v", "")] {  // v hides the marks.
+    frame = player.press(keys)
+    game = player.app.game
+    for row, line in frame.text().lines()[..20] {
+      for x, char in line.pad_end(80).char_list()[..60] {
+        upper = game.puzzle.mark(game.stage, player.app.lamp, x, 39 - 2 * row)
+        lower = game.puzzle.mark(game.stage, player.app.lamp, x, 38 - 2 * row)
+        expect char == legend[Int(upper)].char_list()[Int(lower)]
+      }
     }
   }
 }
