@@ -38,7 +38,10 @@ Below the screen are the rails, seen from above, and the lamps. The first lamp p
 | h | Names the picked puppet's rail in the hidden arrangement |
 | u, r | Undoes a move, or restarts the puzzle |
 | n, p | Turns to the next puzzle, or the one before |
-| q | Quits |
+| q | Quits, but asks first if any puzzle is under way |
+| Ctrl-C | Quits without asking |
+
+A puzzle is under way if it isn't won and its arrangement differs from its first one, even if you've turned to another. Nothing is saved, so q says how many you'd lose. Then y quits, another q leaves the question up, and any other key just takes it away.
 
 ## What's proved
 The proofs begin after a key has been turned into an action, and stop before anything is put on the screen.

@@ -25,6 +25,8 @@ pub type App {
   pub readonly lamp: Lamp = :first,
   pub readonly look: Look = :compared,
   pub readonly notice: Notice? = none,
+  // The player has been asked whether to quit, and hasn't answered.
+  pub readonly is_asking: Bool = false,
   // The other puzzles that have been opened, as they were left.
   set_aside: Map<Number, Frozen<Game>> = Map(),
 }
@@ -148,3 +150,16 @@ pub fn App.ask_for_hint(edit self) {
 }
 
 pub fn App.dismiss_notice(edit self) { @notice = none }
+
+pub fn App.puzzles_under_way(self) -> Size {
+  others = @set_aside.count((_, kept) => kept.is_under_way())
+  if @game.is_under_way() { others + 1 } else { others }
+}
+
+// Returns true if the program can end with no work lost, and otherwise asks the player.
+pub fn App.try_to_quit(edit self) -> Bool {
+  @is_asking = @puzzles_under_way() > 0
+  not @is_asking
+}
+
+pub fn App.dismiss_question(edit self) { @is_asking = false }

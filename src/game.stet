@@ -28,6 +28,9 @@ pub fn Game.is_won(self) -> Bool {
   @puzzle.is_solved_by(@stage)
 }
 
+// Says whether quitting would throw away the player's work on this puzzle.
+pub fn Game.is_under_way(self) -> Bool { @stage != @puzzle.start and not @is_won() }
+
 pub type Move = slide(Side) | stride(Side) | toward_screen | toward_lamps | flip
 
 // How many slides make a stride.

@@ -43,6 +43,10 @@ fn title(number: Number) -> Text {
 
 // Each of these has to fit in five lines.
 fn status(app: App) -> Run {
+  if app.is_asking {
+    return Run { text: question(app), style: Style { bold: true, reverse: true } }
+  }
+
   name = app.picked_puppet().puppet.name
   if app.notice is some(notice) {
     return Run { text: notice_text(notice, name), style: Style { color: :cyan } }
@@ -64,6 +68,12 @@ fn status(app: App) -> Run {
   }
 
   Run { text }
+}
+
+// What matters most comes first, since a small window may cut off the rest.
+pub fn question(app: App) -> Text {
+  puzzles = app.puzzles_under_way().with_noun("puzzle")
+  "{puzzles} under way will be lost. Press y to quit, or another key to stay."
 }
 
 fn notice_text(notice: Notice, name: Str) -> Text {

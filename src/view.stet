@@ -14,19 +14,23 @@ const scene_time = 2s
 
 // This runs again after every key or timer, so change the state only inside a handler.
 pub fn show(edit app: App, palette: ColorSupport) {
+  if app.is_asking { handle_answer(edit app) }
+
   ui.with_size((width, height) => {
-    if width < columns or height < rows {
-      ui.text(
-        "The theater needs a window of {columns} by {rows}. Make this one larger, or press q to quit."
-      )
-    } else {
+    if width >= columns and height >= rows {
       theater(app, palette, padding: ((width - columns) / 2, (height - rows) / 2))
       handle_keys(edit app)
       if app.game.is_won() and ui.every("scenes", scene_time) { app.switch_lamp() }
+    } else if app.is_asking {
+      ui.text(sidebar.question(app))
+    } else {
+      ui.text(
+        "The theater needs a window of {columns} by {rows}. Make this one larger, or press q to quit."
+      )
     }
   })
 
-  if ui.is_pressed(:char('q')) { ui.quit() }
+  if ui.is_pressed(:char('q')) and app.try_to_quit() { ui.quit() }
 }
 
 fn theater(app: App, palette: ColorSupport, padding: (Size, Size)) {
@@ -36,6 +40,21 @@ fn theater(app: App, palette: ColorSupport, padding: (Size, Size)) {
       backstage.draw(edit frame, app, palette, top: cotton.cotton_rows)
       sidebar.draw(edit frame, app)
     })
+  })
+}
+
+// Takes every key before the game can see it, so that an answer does nothing else.
+fn handle_answer(edit app: App) {
+  ui.intercept_keys(event => {
+    match event {
+      :key(:char('c'), :ctrl) => return false  // `ui.run` ends the program.
+      :key(:char('y'), :plain) => ui.quit()
+      :key(:char('q'), :plain) => {}
+      :key(_, _) => app.dismiss_question()
+      else => {}  // A paste isn't an answer.
+    }
+
+    true
   })
 }
 

@@ -532,7 +532,7 @@ test "in any puzzle, nothing is cut off by the window, and no part draws over an
   choices: List<u8>,
 ) {
   var player = Player.new(number: number)
-  _ = player.press(keys_for(choices))
+  _ = player.press(keys_for(choices) + each("", "rfq"))
 
   // A frame drops what doesn't fit, so each part gets one of its own with room to spare.
   var parts = List.filled(3, Frame.new((120, 40)))
@@ -579,4 +579,95 @@ test "the sidebar lists the keys" {
     "v view    h hint   ",
     "n p puzzle  q quit ",
   ]
+}
+
+fn question_about(puzzles: Str) -> Text {
+  "{puzzles} under way will be lost. Press y to quit, or another key to stay."
+}
+
+test "q quits at once if no puzzle is under way" {
+  keys = each("", "2 vhn", "ff", "fu", "fr", "fnpu", story_solution, "{story_solution}n")
+  var player = Player.new()
+  _ = player.press("{keys}q")
+  expect player.session.has_quit()
+}
+
+test "q asks about the puzzles under way, another q leaves the question up, and y quits" {
+  (keys, puzzles) = each(
+    ("f", "1 puzzle"),
+    ("fnp", "1 puzzle"),
+    ("fnfn", "2 puzzles"),
+    ("{story_solution}u", "1 puzzle"),
+    ("{story_solution}nfp", "1 puzzle"),
+    ("fn".repeat(11) + "f", "12 puzzles"),
+  )
+  var player = Player.new()
+  asked = player.press("{keys}q")
+  expect status(asked) == question_about(puzzles)
+  expect player.press("q").runs() == asked.runs() and not player.session.has_quit()
+  _ = player.press("y")
+  expect player.session.has_quit()
+}
+
+// Y, x, Enter, Backspace, Esc, F5, Alt-y, Alt-q, Ctrl-Y and Ctrl-D.
+const unused_keys: List<Text> = [
+  "Y", "x", "\r", "\x7f", "\x1b", "\x1b[15~", "\x1by", "\x1bq", "\x19", "\x04",
+]
+
+test "any other key takes the question away, and does nothing else" {
+  var player = Player.new()
+  at_first = player.press("").runs()
+  flipped = player.press("f").runs()
+  before = copy player.app
+  for key in all_keys + unused_keys {
+    expect player.press("q{key}").runs() == flipped and player.app == before
+    expect player.press("y").runs() == flipped and not player.session.has_quit()
+  }
+
+  expect player.press("u").runs() == at_first
+}
+
+test "a paste doesn't answer the question" {
+  var player = Player.new()
+  expect status(player.press("fq\x1b[200~y\x1b[201~")) == question_about("1 puzzle")
+  expect not player.session.has_quit()
+}
+
+test "the question stays while a won puzzle's lamps take turns" {
+  var player = Player.new()
+  _ = player.press("{story_solution}nfpq")
+  for lamp in [Lamp.second, Lamp.first, Lamp.second] {
+    player.session.advance(2s)
+    expect status(player.press("")) == question_about("1 puzzle") and player.app.lamp == lamp
+  }
+}
+
+fn all_words(frame: Frame) -> Text { frame.text().words().list().join(" ") }
+
+test "a window that's too small asks too, and resizing doesn't answer" {
+  var player = Player.new()
+  _ = player.press("f")
+  player.session.resize((60, 20))
+  expect all_words(player.press("q")) == question_about("1 puzzle")
+  expect player.press("r").text().contains("80 by 24")
+  expect all_words(player.press("yqq")) == question_about("1 puzzle")
+  player.session.resize((80, 24))
+  expect status(player.press("")) == question_about("1 puzzle") and not player.session.has_quit()
+  _ = player.press("y")
+  expect player.session.has_quit()
+}
+
+test "a tiny window shows as much of the question as fits, and takes its answer" {
+  (size, shown) = each(
+    ((50, 1), "1 puzzle under way will be lost. Press y to quit,…"),
+    ((20, 2), "1 puzzle under way will be lost. Press…"),
+    ((1, 1), "…"),
+    ((0, 0), ""),
+  )
+  var player = Player.new()
+  _ = player.press("f")
+  player.session.resize(size)
+  expect all_words(player.press("q")) == shown and not player.session.has_quit()
+  _ = player.press("y")
+  expect player.session.has_quit()
 }
