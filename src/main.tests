@@ -10,6 +10,12 @@ with Env = FakeEnv.new(),
   Stdout, Console = FakeStdout.new(),
   Terminal = FakeTerminal.new()
 
+test "q quits at once if no puzzle is under way" {
+  run_as_written()
+  Stdin.after(1s, each("q", "2 vhnq", "ffq", "fuq", "frq"))
+  expect main() == 0 and not Stdout.out.contains("under way")
+}
+
 test "q and then y quit, and the terminal is put back" {
   // If a key were lost, the program would rightly keep running.
   run_as_written()
@@ -17,7 +23,7 @@ test "q and then y quit, and the terminal is put back" {
   Stdin.after(2s, "q")
   Stdin.after(3s, "y")
   expect main() == 0 and Terminal.mode is :normal
-  expect Stdout.out.contains("▀")
+  expect Stdout.out.contains("▀") and Stdout.out.contains("1 puzzle under way")
 }
 
 test "Ctrl-C isn't a success" {
@@ -29,6 +35,21 @@ test "Ctrl-C isn't a success" {
 test "the terminal is put back after SIGTERM" {
   run_as_written()  // If the signal were lost, the program would rightly keep running.
   Signals.after(1s, :term)
+  _ = main()
+  expect Terminal.mode is :normal and Signals.exit_signal == :term
+}
+
+test "Ctrl-C ends the program while it's asking" {
+  run_as_written()
+  Stdin.after(1s, "fnfnq")
+  Stdin.after(2s, "\x03")
+  expect main() == 130 and Stdout.out.contains("2 puzzles under way")
+}
+
+test "a signal ends the program with a puzzle under way, whether or not it's asking" {
+  run_as_written()
+  Stdin.after(1s, each("f", "fq"))
+  Signals.after(2s, :term)
   _ = main()
   expect Terminal.mode is :normal and Signals.exit_signal == :term
 }

@@ -13,7 +13,7 @@ const down = "\x1b[B"
 const right = "\x1b[C"
 const left = "\x1b[D"
 
-// Every key but q.
+// Every key but q and y.
 const all_keys: List<Text> = [
   up,
   down,
@@ -204,6 +204,8 @@ type Model {
   look: Look = :compared,
   // Each opened puzzle's arrangements, from its start to the present one.
   trails: Map<Number, List<Stage>>,
+  is_asking: Bool = false,
+  has_quit: Bool = false,
 }
 
 fn Model.new(number: Number, take trails: Map<Number, List<Stage>> = Map()) -> Model {
@@ -211,7 +213,24 @@ fn Model.new(number: Number, take trails: Map<Number, List<Stage>> = Map()) -> M
   Model { number, trails }
 }
 
+fn Model.under_way(self) -> Int {
+  @trails.count((number, trail) => {
+    now = trail[trail.size - 1]
+    now != trail[0] and not series.puzzle_at(number).is_solved_by(now)
+  })
+}
+
 fn Model.press(edit self, key: Str, moved: Stage) {
+  if @is_asking {
+    if key == "y" { @has_quit = true } else if key != "q" { @is_asking = false }
+    return
+  }
+
+  if key == "q" {
+    if @under_way() == 0 { @has_quit = true } else { @is_asking = true }
+    return
+  }
+
   edit trail = @trails.get(@number) else panic("the puzzle is open")
   count = trail[0].puppets.size
   match key {
@@ -220,7 +239,7 @@ fn Model.press(edit self, key: Str, moved: Stage) {
     "\x1b[Z" => @picked = (@picked + count - 1) % count
     " " => @lamp = if @lamp is :first { :second } else { :first }
     "v" => @look = [Look.target, :shadow, :compared][Int(@look)]
-    "h" => {}
+    "h" | "y" => {}
     "u" => if trail.size > 1 { _ = trail.pop() }
     "r" => if trail.last() != trail[0] { trail.push(trail[0]) }
     "n" => self = Model.new(@number + 1, @trails)
@@ -234,14 +253,21 @@ test "a long run of keys does what a plain model does" (seed: Int) {
   var rng = random.new(seed)
   number = rng.between(1, 12)
   var player = Player.new(number: number), model = Model.new(number)
+  keys = all_keys + ["q", "y"]
   for _ in 0..60 {
-    key = all_keys[rng.below(all_keys.size)]
-    _ = player.press(key)
+    key = keys[rng.below(keys.size)]
+    frame = player.press(key)
     app = player.app
     model.press(key, app.game.stage)
     expect (app.number, app.picked, app.lamp, app.look)
       == (model.number, model.picked, model.lamp, model.look)
     expect model.trails.get(app.number) is some(trail) and trail.last() == app.game.stage
+    expect (app.is_asking, player.session.has_quit()) == (model.is_asking, model.has_quit)
+    if model.has_quit {
+      (player, model) = (Player.new(number: number), Model.new(number))
+    } else if model.is_asking {
+      expect status(frame) == question_about(model.under_way().with_noun("puzzle"))
+    }
   }
 }
 
@@ -625,6 +651,18 @@ test "any other key takes the question away, and does nothing else" {
   }
 
   expect player.press("u").runs() == at_first
+}
+
+test "whatever the key and the window, one key never quits while a puzzle is under way" (
+  key: tui.Key,
+  mods: tui.Mods,
+) {
+  var player = Player.new()
+  _ = player.press(each("f", "fn"))
+  player.session.resize(each((80, 24), (60, 20)))
+  player.session.send_event(:key(key, mods))
+  _ = player.press("")
+  expect not player.session.has_quit()  // Ctrl-C is up to `ui.run`, which main.tests covers.
 }
 
 test "a paste doesn't answer the question" {

@@ -37,9 +37,11 @@ fn main() {
   wait_for(terminal, edit screen, "Bravo!")
 
   // Each of these generates a puzzle, and most have the largest cast.
-  terminal.add("n".repeat(40).bytes)
+  terminal.add("nf".repeat(40).bytes)
   wait_for(terminal, edit screen, "Puzzle 41")
   terminal.add("q".bytes)
+  wait_for(terminal, edit screen, "40 puzzles under")
+  terminal.add("y".bytes)
 
   // Read to the end, since it can't end while the terminal's buffer is full.
   while tasks.limit_waits(10s, () => terminal.next()) is not none {}
