@@ -51,6 +51,7 @@ The proofs begin after a key has been turned into an action, and stop before any
 - A move is refused exactly when the puzzle is won, or there's no room that way.
 - Undo brings back the arrangement from before the last move or restart. A restart brings back the first one.
 - Picking, changing the lamp or the view, asking for a hint and turning to another puzzle lose no arrangement, and nothing that could be undone. Nothing that's done in one puzzle changes another.
+- Trying to quit asks first exactly when some puzzle that's been opened is under way. Putting the question up and taking it away change no puzzle, and nothing that could be undone.
 - Each solid square of a puppet casts a block of its rail's size, shifted by its rail's amount, and nothing else is dark. Nearer the lamps, both numbers are larger.
 - The game is won exactly when both outlines match the targets on every square, which is exactly when no square is missing or stray.
 - Each lamp's counts are the numbers of its missing and stray squares. A scene counts as matched exactly when it has none, and both do exactly when the game is won.
@@ -74,4 +75,5 @@ It's proved that no puzzle is given out without passing these checks.
 - The rails' lengths, and the numbers in the table above. The proofs take them from the code.
 - Reading the puppets' drawings, and the pictures of the quarrel and the embrace.
 - What each key does, and that the lamps take turns after a win.
-- All that's drawn: which colors and glyphs the marks have, that each cell is drawn from its own two squares, the picked puppet's lighter shadow, the rails, and the words of the scores, the hints and the sidebar. Also that it all fits the window.
+- The number of puzzles in the question before quitting, which keys answer it, and that no other key ends the program.
+- The rest of what's drawn: which colors and glyphs the marks have, that each cell is drawn from its own two squares, the picked puppet's lighter shadow, the rails, and the words of the scores, the hints and the sidebar. Also that it all fits the window.

@@ -32,6 +32,8 @@ pub type App {
 }
   // The picked puppet always exists.
   claim @picked < @game.stage.puppets.size
+  // No puzzle is counted twice.
+  claim not @set_aside.has(@number)
   // These are what solver.stet needs, to win any generated puzzle.
   claim @number == 1 or is_small_cast(@game.puzzle.start.puppets)
   claim every number, kept in @set_aside { number == 1 or is_small_cast(kept.puzzle.start.puppets) }
@@ -39,7 +41,8 @@ pub type App {
   claim every method except [turn] {
     @number == old @number and @game.puzzle == old @game.puzzle and @set_aside == old @set_aside
   }
-  // Picking, looking and asking for a hint move nothing, and lose nothing that could be undone.
+  // Picking, looking, a hint and the question before quitting move nothing, and lose nothing that
+  // could be undone.
   claim every method except [turn, play, undo, restart] { @game == old @game }
 
 // The player's attempt at a puzzle, or none if it hasn't been opened.
@@ -152,14 +155,25 @@ pub fn App.ask_for_hint(edit self) {
 pub fn App.dismiss_notice(edit self) { @notice = none }
 
 pub fn App.puzzles_under_way(self) -> Size {
+  claim (result == 0) == every opened: Number {
+    if @game_at(opened) is some(game) { not game.is_under_way() }
+  }
+
   others = @set_aside.count((_, kept) => kept.is_under_way())
   if @game.is_under_way() { others + 1 } else { others }
 }
 
 // Returns true if the program can end with no work lost, and otherwise asks the player.
 pub fn App.try_to_quit(edit self) -> Bool {
+  claim result == ((old self).puzzles_under_way() == 0)
+  claim identical(self, App { ..old self, is_asking: not result })
+
   @is_asking = @puzzles_under_way() > 0
   not @is_asking
 }
 
-pub fn App.dismiss_question(edit self) { @is_asking = false }
+pub fn App.dismiss_question(edit self) {
+  claim identical(self, App { ..old self, is_asking: false })
+
+  @is_asking = false
+}

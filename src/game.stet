@@ -29,7 +29,11 @@ pub fn Game.is_won(self) -> Bool {
 }
 
 // Says whether quitting would throw away the player's work on this puzzle.
-pub fn Game.is_under_way(self) -> Bool { @stage != @puzzle.start and not @is_won() }
+pub fn Game.is_under_way(self) -> Bool {
+  claim result == not (@stage == @puzzle.start or casts_same_shadows(@stage, @puzzle.hidden()))
+
+  @stage != @puzzle.start and not @is_won()
+}
 
 pub type Move = slide(Side) | stride(Side) | toward_screen | toward_lamps | flip
 
