@@ -29,6 +29,7 @@ None.
 - A generated answer uses all three rails. Each puppet casts at least two thirds of its shadow alone by one lamp, and a fifth by the other. All but two at most have a third of their shadow merged with others' by some lamp.
 - Any puzzle can be opened without winning the one before. Each is kept as it was left until the program ends, and nothing is saved. It opens with the first puppet picked, the first lamp lit, and both shadow and target shown.
 - q quits at once if no puzzle is under way. Otherwise it asks, saying how many are, that they'll be lost, and that y quits.
+- A flip changes the arrangement even if the puppet looks the same both ways, so it puts a puzzle under way.
 - While the question is up, y quits with status 0, and q leaves it up. Any other key but Ctrl-C takes it away and does nothing else. Only a key answers it: it outlasts a resize, a paste, and a won puzzle's lamps taking turns.
 - Ctrl-C and signals end the program at once, even while it's asking.
 - In a window that's too small, the keys do nothing but quit, ask and answer. It shows as much of the question as fits.
