@@ -10,7 +10,7 @@ It needs a window of at least 80 by 24, and looks best with 256 colors.
 ## Playing
 **Blue** is shadow that's missing, **red** is stray shadow, and **black** is right. The puppet that you've picked is lighter: gray where it's right, and orange where it strays, or magenta with 16 colors. Only the outline is judged, so any arrangement that matches both targets wins.
 
-A terminal's cell holds two squares, one above the other. Without colors, as with `NO_COLOR=1`, the picked puppet isn't lighter, and each pair of squares has its own glyph. Dots are missing shadow, and a cross or a stroke is stray shadow, each in its own half of the cell. If the other half is right shadow, the dots are denser, and the cross is upright.
+A terminal's cell holds two squares, one above the other. Without colors, as with `NO_COLOR=1`, the picked puppet isn't lighter, and each pair of squares has its own glyph. Dots are missing shadow, and a cross or a stroke is stray shadow, each in its own half of the cell. If the other half is right shadow, the dots are denser, and the cross is upright. The dots are Braille patterns, so the terminal's font needs those.
 
 | Upper square | Over lit | Over right shadow | Over missing | Over stray |
 |-|-|-|-|-|
@@ -19,7 +19,7 @@ A terminal's cell holds two squares, one above the other. Without colors, as wit
 | missing | `⠑` | `⠛` | `░` | `¡` |
 | stray | `ˣ` | `⁺` | `!` | `x` |
 
-Below the screen are the rails, seen from above, and the lamps. The first lamp pushes shadows to the right, and the second to the left.
+Below the screen are the rails, seen from above, and the lamps. Each puppet is a bar there, `[ 4 ]`, or `< 4 >` if it's flipped. The first lamp pushes shadows to the right, and the second to the left.
 
 | Rail | Enlarges a shadow | Each lamp shifts it by |
 |-|-|-|

@@ -44,12 +44,14 @@ pub fn draw(edit frame: Frame, app: App, palette: ColorSupport, top: Int) {
 
 fn left_end(rail: Rail) -> Int { (screen_width - rail.length) / 2 }
 
-// A bar as wide as the puppet, with its number, and its name if there's room.
+// A bar as wide as the puppet, with its number, and its name if there's room. Its ends are pointed
+// if the puppet is flipped.
 fn batten(index: Size, hung: Hung) -> Text {
   room = hung.puppet.width - 2
   named = "{index + 1} {hung.puppet.name}"
   label = if named.size <= room { named } else { "{index + 1}" }
-  "[{label.pad_start((room + label.size) / 2).pad_end(room)}]"
+  centered = label.pad_start((room + label.size) / 2).pad_end(room)
+  if hung.pose.is_flipped { "<{centered}>" } else { "[{centered}]" }
 }
 
 fn draw_score(edit frame: Frame, app: App, palette: ColorSupport, lamp: Lamp, top: Int) {

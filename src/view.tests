@@ -152,7 +152,7 @@ const story_solution = "4{down}{left}1f{down}2f{down}5{right}..3f{right}1{up}2{r
 test "the rails, the lamps and both scores are below the screen" {
   var player = Player.new()
   expect player.press("2f{down}4{down}").text().lines()[20..].map(line => line.trim_end()) == [
-    "[      5 tree      ][  3  ]───────────[    1 woman     ]──── far    ×1 shift 1",
+    "[      5 tree      ]<  3  >───────────<    1 woman     >──── far    ×1 shift 1",
     "The quarrel    ──────[ 2 man  ]────────────── The embrace    middle ×2 shift 7",
     "  245 missing       ──────────[ 4 ]─────        327 missing  near   ×3 shift 13",
     `  362 stray            \☼/         ○            350 stray    n p puzzle  q quit`,
@@ -589,8 +589,23 @@ test "whatever is pressed, every puppet is listed, and is drawn where it hangs" 
 
     rail_start = [0, 15, 20][Int(rail)]
     batten = text_at(frame, 20 + Int(rail), rail_start + hung.pose.left, hung.puppet.width)
-    expect batten.starts_with("[") and batten.contains("{index + 1}") and batten.ends_with("]")
+    (start, end) = if hung.pose.is_flipped { ("<", ">") } else { ("[", "]") }
+    expect batten.starts_with(start) and batten.contains("{index + 1}") and batten.ends_with(end)
   }
+}
+
+// The plan of the rails, without the scores beside it.
+fn rails(frame: Frame) -> List<Text> {
+  [text_at(frame, 20, 0, 60), text_at(frame, 21, 15, 30), text_at(frame, 22, 20, 20)]
+}
+
+test "a flip changes the ends of that puppet's bar and no other, with or without colors" {
+  var player = Player.new()
+  player.palette = each(ColorSupport.all)
+  before = rails(player.press(""))
+  expect before[1] == "────────────────[ 4 ]─────────"
+  expect rails(player.press("4f")) == [before[0], "────────────────< 4 >─────────", before[2]]
+  expect rails(player.press("f")) == before
 }
 
 test "the sidebar lists the keys" {
