@@ -8,7 +8,7 @@ A shadow puzzle for the terminal. Flat puppets hang on three rails behind a cott
 It needs a window of at least 80 by 24, and looks best with 256 colors.
 
 ## Playing
-**Blue** is shadow that's missing, **red** is stray shadow, and **black** is right. The puppet that you've picked is lighter: gray where it's right, and orange where it strays, or magenta with 16 colors. Only the outline is judged, so any arrangement that matches both targets wins.
+**Blue** is shadow that's missing, **red** is stray shadow, and **black** is right. The puppet that you've picked is lighter: gray where it's right, and orange where it strays, or magenta with 16 colors. The sidebar shows both. Only the outline is judged, so any arrangement that matches both targets wins.
 
 A terminal's cell holds two squares, one above the other. Without colors, as with `NO_COLOR=1`, the picked puppet isn't lighter, and each pair of squares has its own glyph. Dots are missing shadow, and a cross or a stroke is stray shadow, each in its own half of the cell. If the other half is right shadow, the dots are denser, and the cross is upright. The dots are Braille patterns, so the terminal's font needs those.
 

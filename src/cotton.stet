@@ -26,8 +26,9 @@ pub fn draw(edit frame: Frame, app: App, palette: ColorSupport) {
 }
 
 // One cell with this mark, for a legend.
-pub fn swatch(mark: Mark, palette: ColorSupport) -> Run {
-  cell(Square { mark }, Square { mark }, :first, palette)
+pub fn swatch(mark: Mark, palette: ColorSupport, is_picked: Bool = false) -> Run {
+  square = Square { mark, is_picked }
+  cell(square, square, :first, palette)
 }
 
 fn square_at(app: App, highlighted: Hung?, x: Int, y: Int) -> Square {

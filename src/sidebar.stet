@@ -1,6 +1,8 @@
 // Draws what's beside the cotton: the cast, a few words on how things stand, and the keys.
+import colors { ColorSupport }
 import extra/tui { Frame, Run, Style }
 import ./app { App, Notice }
+import ./cotton
 import ./light { screen_width }
 import ./series { Number }
 
@@ -16,7 +18,7 @@ const keys: List<Text> = [
   "v view    h hint",
 ]
 
-pub fn draw(edit frame: Frame, app: App) {
+pub fn draw(edit frame: Frame, app: App, palette: ColorSupport) {
   frame.put(left, 0, title(app.number), Style { bold: true })
   frame.put(left, 1, app.look.caption, Style { dim: true })
   for index, hung in app.game.stage.puppets {
@@ -30,6 +32,7 @@ pub fn draw(edit frame: Frame, app: App) {
     )
   }
 
+  frame.put_row(left, 8, legend(palette))
   for row, line in tui.wrap([status(app)], width) { frame.put_row(left, 9 + row, line) }
   for row, line in keys { frame.put(left, 14 + row, line, Style { dim: true }) }
   frame.put(left, 23, "n p puzzle  q quit", Style { dim: true })
@@ -39,6 +42,16 @@ pub fn draw(edit frame: Frame, app: App) {
 fn title(number: Number) -> Text {
   full = "Puzzle {number}"
   if full.size <= width { full } else { "{number}" }
+}
+
+// Explains the colors of the picked puppet's shadow, if it has any.
+fn legend(palette: ColorSupport) -> List<Run> {
+  if palette is :plain | :no_color { return [] }
+  [
+    cotton.swatch(:shadow, palette, is_picked: true),
+    cotton.swatch(:stray, palette, is_picked: true),
+    Run { text: " lighter = picked", style: Style { dim: true } },
+  ]
 }
 
 // Each of these has to fit in five lines.

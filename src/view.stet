@@ -38,7 +38,7 @@ fn theater(app: App, palette: ColorSupport, padding: (Size, Size)) {
     ui.canvas(height: :fixed(rows), (edit frame) => {
       cotton.draw(edit frame, app, palette)
       backstage.draw(edit frame, app, palette, top: cotton.cotton_rows)
-      sidebar.draw(edit frame, app)
+      sidebar.draw(edit frame, app, palette)
     })
   })
 }

@@ -121,6 +121,26 @@ test "the lighter squares are the picked puppet's shadow, by the lamp that's lit
   }
 }
 
+test "with colors, the sidebar says whose the lighter shadow is, beside its two colors" {
+  (palette, right_color, stray_color) = each(
+    (ColorSupport.ansi16, Color.numbered(8), Color.magenta),
+    (ColorSupport.ansi256, Color.numbered(240), Color.numbered(202)),
+    (ColorSupport.true_color, Color.numbered(240), Color.numbered(202)),
+  )
+  var player = Player.new(number: each(1, 12))
+  player.palette = palette
+  frame = player.press("")
+  expect text_at(frame, 8, 61, 19) == "   lighter = picked"
+  backgrounds = frame.runs()[8].flat_map(run => run.text.char_list().map(_ => run.style.background))
+  expect backgrounds[61..63] == [right_color, stray_color]
+}
+
+test "without colors, nothing speaks of a lighter shadow" {
+  var player = Player.new()
+  player.palette = each(:plain, :no_color)
+  expect not player.press("").text().contains("lighter")
+}
+
 test "the keys move the puppet that's picked" {
   var player = Player.new()
   _ = player.press("4{right}{right}{left}f")
@@ -564,7 +584,7 @@ test "in any puzzle, nothing is cut off by the window, and no part draws over an
   var parts = List.filled(3, Frame.new((120, 40)))
   cotton.draw(edit parts[0], player.app, :plain)
   backstage.draw(edit parts[1], player.app, :plain, top: cotton.cotton_rows)
-  sidebar.draw(edit parts[2], player.app)
+  sidebar.draw(edit parts[2], player.app, each(:plain, :ansi256))
 
   cells = parts.flat_map(part => inked_cells(part))
   expect cells.filter(((column, row)) => column >= 80 or row >= 24) == []
