@@ -78,3 +78,55 @@ pub fn reaches_screen(hung: Hung, lamp: Lamp) -> Bool {
 
   false
 }
+
+// The whole shadow of the puppet at `index` falls on the screen, and other puppets shade every
+// square of it.
+pub spec fn is_hidden(stage: Stage, lamp: Lamp, index: Size) -> Bool {
+  hung = stage.puppets[index]
+  every x in block_left(hung, lamp, 0)..block_left(hung, lamp, hung.puppet.width) {
+    every y: Size { is_hidden_at(stage, lamp, index, x, y) }
+  }
+}
+
+spec fn is_hidden_at(stage: Stage, lamp: Lamp, index: Size, x: Int, y: Int) -> Bool {
+  if shades(stage.puppets[index], lamp, x, y) {
+    0 <= x < screen_width
+      and y < screen_height
+      and any i, other in stage.puppets { i != index and shades(other, lamp, x, y) }
+  }
+}
+
+pub fn hides(stage: Stage, lamp: Lamp, index: Size) -> Bool {
+  require index < stage.puppets.size
+  claim result == is_hidden(stage, lamp, index)
+
+  hung = stage.puppets[index]
+  rail = hung.pose.rail
+  left = hung.pose.left * rail.scale + lamp.push * rail.shift
+  for x in left..left + hung.puppet.width * rail.scale {
+    invariant every done in left..x {
+      every y: Size { is_hidden_at(stage, lamp, index, done, y) }
+    }
+
+    for y in 0..hung.puppet.height() * rail.scale {
+      invariant every done in 0..y { is_hidden_at(stage, lamp, index, x, done) }
+
+      if not shades(hung, lamp, x, y) { continue }
+      is_on_screen = 0 <= x < screen_width and y < screen_height
+      if not (is_on_screen and is_dark_without(stage, lamp, index, x, y)) {
+        prove not is_hidden_at(stage, lamp, index, x, y)
+        return false
+      }
+    }
+  }
+
+  true
+}
+
+fn is_dark_without(stage: Stage, lamp: Lamp, index: Size, x: Int, y: Int) -> Bool {
+  for i, other in stage.puppets {
+    if i != index and shades(other, lamp, x, y) { return true }
+  }
+
+  false
+}

@@ -25,12 +25,15 @@ pub fn Puppet.is_solid(self, x: Int, y: Int) -> Bool {
   0 <= y < @rows.size and 0 <= x < @rows[y].size and @rows[y][x]
 }
 
+// How far its top is from the floor.
+pub fn Puppet.height(self) -> Size { @rows.size }
+
 // How many of its squares are solid.
 pub fn Puppet.area(self) -> Size { @rows.sum(row => row.count(is_solid => is_solid)) }
 
 test "a drawing is read from the floor up" {
   hook = Puppet.new("hook", 2, "##\n#.")
-  expect hook.width == 2 and hook.area() == 3
+  expect hook.width == 2 and hook.height() == 4 and hook.area() == 3
   x = each(-1..4)
   y = each(-1..6)
   expect hook.is_solid(x, y) == [(0, 2), (0, 3), (1, 3)].has((x, y))
