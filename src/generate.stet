@@ -25,7 +25,7 @@ pub fn from_seed(seed: Int, size: CastSize) -> Puzzle {
 
   var rng = random.new(seed)
   loop {
-    cast = rng.sample(troupe, size).map(puppet => Frozen.of(puppet))
+    cast = choose_cast(edit rng, size)
     answer = scatter(edit rng, cast) else continue
     if not is_fair(answer) or tangled_count(answer) < size - 2 { continue }
 
@@ -40,8 +40,12 @@ spec fn uses_every_rail(stage: Stage) -> Bool {
   }
 }
 
+pub fn choose_cast(edit rng: Rng, size: CastSize) -> List<Frozen<Puppet>> {
+  rng.sample(troupe, size).map(puppet => Frozen.of(puppet))
+}
+
 // Hangs the cast at random, on all three rails. Returns none if two of them collide.
-fn scatter(edit rng: Rng, cast: [Frozen<Puppet>]) -> Stage? {
+pub fn scatter(edit rng: Rng, cast: [Frozen<Puppet>]) -> Stage? {
   require cast.size >= Rail.all.size
   claim if result is some(scattered) { uses_every_rail(scattered) }
 
@@ -65,7 +69,7 @@ fn scatter(edit rng: Rng, cast: [Frozen<Puppet>]) -> Stage? {
 }
 
 // Hangs the cast evenly along the far rail, where the player can see what each one is.
-fn line_up(cast: [Frozen<Puppet>]) -> Stage {
+pub fn line_up(cast: [Frozen<Puppet>]) -> Stage {
   claim result.puppets.size == cast.size
   claim every i, puppet in cast { result.puppets[i].puppet == puppet }
 
@@ -90,6 +94,11 @@ fn is_fair(stage: Stage) -> Bool {
   }
 
   true
+}
+
+// A hard puzzle asks less: that the puppet shows most of itself by one lamp.
+pub fn can_be_found(stage: Stage, hung: Hung) -> Bool {
+  Lamp.all.any(lamp => exposure(stage, hung, lamp).alone * 3 >= shadow_area(hung) * 2)
 }
 
 // Shadows that stand apart are only there to be copied. A puppet is tangled if, by one of the

@@ -1,5 +1,6 @@
 import ./app { App }
 import ./game { Game, Move }
+import ./hard
 import ./helpers { bar, stage_of }
 import ./series
 import ./solver
@@ -73,8 +74,7 @@ fn expect_fair(number: series.Number) {
     area = scenes[0][index].size
     var alone = List<Int>(), merged = List<Int>()
     for shadows in scenes {
-      on_screen = shadows[index].keys().filter(((x, y)) => 0 <= x < 60 and y < 40)
-      layers = on_screen.map(square => shadows.count(shadow => shadow.has(square)))
+      layers = on_screen(shadows[index]).map(square => shadows.count(shadow => shadow.has(square)))
       alone.push(layers.count(count => count == 1))
       merged.push(layers.count(count => count > 1))
     }
@@ -92,6 +92,61 @@ test "in the first generated answers, every puppet shows, and most are tangled" 
 
 test "the same goes for any later answer" (number: series.Number) {
   if number > 1 { expect_fair(number) }
+}
+
+// Measures a hard answer against NOTES.md, with none of the generator's own sums.
+fn expect_hard(puzzle: Puzzle) {
+  answer = puzzle.answer.puppets
+  expect Set.of(answer.map(hung => hung.pose.rail)).size == 3
+
+  var findable = Set<Int>()
+  for lamp in Lamp.all {
+    shadows = answer.map(hung => shadow_of(hung, lamp))
+    var hidden = List<Int>()
+    for index, shadow in shadows {
+      layers = on_screen(shadow).map(square => shadows.count(other => other.has(square)))
+      if layers.count(count => count == 1) * 3 >= shadow.size * 2 { findable.add(index) }
+      if layers.count(count => count > 1) == shadow.size { hidden.push(index) }
+    }
+
+    expect hidden.any(index => can_move_unseen(puzzle.answer, index, lamp))
+  }
+
+  expect findable.size == answer.size
+}
+
+fn on_screen(shadow: Set<(Int, Int)>) -> List<(Int, Int)> {
+  shadow.keys().filter(((x, y)) => 0 <= x < 60 and y < 40)
+}
+
+fn outline(stage: Stage, lamp: Lamp) -> Set<(Int, Int)> {
+  Set.of(stage.puppets.flat_map(hung => on_screen(shadow_of(hung, lamp))))
+}
+
+// Says whether this puppet can hang somewhere that keeps this lamp's outline, and not the other's.
+fn can_move_unseen(answer: Stage, index: Size, lamp: Lamp) -> Bool {
+  target = outline(answer, lamp)
+  other_target = outline(answer, lamp.other())
+  var moved = copy answer
+  for rail in Rail.all {
+    for left in 0..rail.length {
+      for is_flipped in [false, true] {
+        if not moved.rehang(index, Pose { rail, left, is_flipped }) { continue }
+        if not target.has_all(shadow_of(moved.puppets[index], lamp)) { continue }
+        if outline(moved, lamp) == target and outline(moved, lamp.other()) != other_target {
+          return true
+        }
+      }
+    }
+  }
+
+  false
+}
+
+test "in a hard answer, each lamp hides a puppet, all can be found, and neither scene is enough" (
+  seed: Int,
+) {
+  for size in 4..=6 { expect_hard(hard.from_seed(seed, size)) }
 }
 
 // Tries to bring a puppet to a pose with the player's moves, and says whether it got there.

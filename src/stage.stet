@@ -81,6 +81,18 @@ fn Stage.can_take(self, index: Size, pose: Pose) -> Bool {
   @has_room(index, Hung { puppet: @puppets[index].puppet, pose })
 }
 
+// Puts a puppet straight into a pose, or returns false if there's no room for it there.
+pub fn Stage.rehang(edit self, index: Size, pose: Pose) -> Bool {
+  require index < @puppets.size
+  claim moves_only(index, old @puppets, @puppets)
+  claim result == fits(old @puppets, index, pose)
+  claim @puppets[index].pose == if result { pose } else { old @puppets[index].pose }
+
+  if not @can_take(index, pose) { return false }
+  @puppets[index].pose = pose
+  true
+}
+
 // Mirrors a puppet where it hangs.
 pub fn Stage.flip(edit self, index: Size) {
   require index < @puppets.size
