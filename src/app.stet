@@ -4,7 +4,7 @@ import ./game { Game, Move, leads_to }
 import ./generate { is_small_cast }
 import ./light { Lamp }
 import ./puzzle { Puzzle }
-import ./series { Number }
+import ./series { Number, PuzzleId }
 import ./stage { Hung, Rail, moves_only }
 
 // An answer to the last key, which is shown until the next.
@@ -18,7 +18,7 @@ pub table Look | caption: Str {
 }
 
 pub type App {
-  pub readonly number: Number,
+  pub readonly id: PuzzleId,
   pub readonly game: Game,
   // The puppet that the keys move.
   pub readonly picked: Size = 0,
@@ -28,27 +28,27 @@ pub type App {
   // The player has been asked whether to quit, and hasn't answered.
   pub readonly is_asking: Bool = false,
   // The other puzzles that have been opened, as they were left.
-  set_aside: Map<Number, Frozen<Game>> = Map(),
+  set_aside: Map<PuzzleId, Frozen<Game>> = Map(),
 }
   // The picked puppet always exists.
   claim @picked < @game.stage.puppets.size
   // No puzzle is counted twice.
-  claim not @set_aside.has(@number)
+  claim not @set_aside.has(@id)
   // These are what solver.stet needs, to win any generated puzzle.
-  claim @number == 1 or is_small_cast(@game.puzzle.start.puppets)
-  claim every number, kept in @set_aside { number == 1 or is_small_cast(kept.puzzle.start.puppets) }
+  claim @id.is_story() or is_small_cast(@game.puzzle.start.puppets)
+  claim every id, kept in @set_aside { id.is_story() or is_small_cast(kept.puzzle.start.puppets) }
   // What's done in one puzzle never touches another.
   claim every method except [turn] {
-    @number == old @number and @game.puzzle == old @game.puzzle and @set_aside == old @set_aside
+    @id == old @id and @game.puzzle == old @game.puzzle and @set_aside == old @set_aside
   }
   // Picking, looking, a hint and the question before quitting move nothing, and lose nothing that
   // could be undone.
   claim every method except [turn, play, undo, restart] { @game == old @game }
 
 // The player's attempt at a puzzle, or none if it hasn't been opened.
-spec fn App.game_at(self, number: Number) -> Game? {
-  if number == @number { return @game }
-  (try @set_aside.get(number)).value
+spec fn App.game_at(self, id: PuzzleId) -> Game? {
+  if id == @id { return @game }
+  (try @set_aside.get(id)).value
 }
 
 spec fn is_at_start(game: Game, puzzle: Puzzle) -> Bool {
@@ -64,28 +64,29 @@ spec fn is_undoable(before: Game, after: Game) -> Bool {
   }
 }
 
-pub fn App.new(number: Number) -> App {
-  claim result.number == number and is_at_start(result.game, series.puzzle_at(number))
+pub fn App.new(id: PuzzleId) -> App {
+  claim result.id == id and is_at_start(result.game, series.puzzle_at(id))
 
-  App { number, game: Game.new(series.puzzle_at(number)) }
+  App { id, game: Game.new(series.puzzle_at(id)) }
 }
 
-// Turns to the next puzzle for 1, or the one before for -1, if there is one.
+// Turns to the series' next puzzle for 1, or the one before for -1, if there is one.
 pub fn App.turn(edit self, step: Int) {
-  spec wanted = old @number + step
-  claim @number == if 1 <= wanted <= Int.max_value() { wanted } else { old @number }
-  claim if (old self).game_at(@number) is none { is_at_start(@game, series.puzzle_at(@number)) }
+  spec wanted = old @id.number + step
+  claim @id.number == if 1 <= wanted <= Int.max_value() { wanted } else { old @id.number }
+  claim @id.series == old @id.series
+  claim if (old self).game_at(@id) is none { is_at_start(@game, series.puzzle_at(@id)) }
 
   // No work is lost, on this puzzle or any other.
-  claim every opened: Number {
+  claim every opened: PuzzleId {
     if (old self).game_at(opened) is some(left) { @game_at(opened) == left }
   }
 
-  number = Number.of(@number.checked_add(step) else return) else return
-  @set_aside[@number] = Frozen.of(@game)
-  game =
-    @set_aside.swap_remove(number).map(kept => kept.value) else Game.new(series.puzzle_at(number))
-  self = App { number, game, set_aside: @set_aside }
+  number = Number.of(@id.number.checked_add(step) else return) else return
+  id = PuzzleId { ..@id, number }
+  @set_aside[@id] = Frozen.of(@game)
+  game = @set_aside.swap_remove(id).map(kept => kept.value) else Game.new(series.puzzle_at(id))
+  self = App { id, game, set_aside: @set_aside }
 }
 
 pub fn App.picked_puppet(self) -> Hung {
@@ -155,7 +156,7 @@ pub fn App.ask_for_hint(edit self) {
 pub fn App.dismiss_notice(edit self) { @notice = none }
 
 pub fn App.puzzles_under_way(self) -> Size {
-  claim (result == 0) == every opened: Number {
+  claim (result == 0) == every opened: PuzzleId {
     if @game_at(opened) is some(game) { not game.is_under_way() }
   }
 

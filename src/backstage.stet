@@ -59,7 +59,7 @@ fn draw_score(edit frame: Frame, app: App, palette: ColorSupport, lamp: Lamp, to
   frame.put(
     column,
     top,
-    series.scene_title(app.number, lamp),
+    series.scene_title(app.id, lamp),
     if lamp == app.lamp { lit } else { muted },
   )
 

@@ -1,4 +1,5 @@
 import ./puppet { Puppet }
+import ./series { Number, PuzzleId }
 import ./stage { Hung, Pose, Rail, Spot, Stage }
 
 // A solid puppet on the floor, one square tall.
@@ -11,3 +12,7 @@ pub fn stage_of(puppets: [Hung]) -> Stage {
   for hung in puppets { expect stage.add(hung) }
   stage
 }
+
+pub fn ordinary(number: Number) -> PuzzleId { PuzzleId { series: :ordinary, number } }
+
+pub fn hard(number: Number) -> PuzzleId { PuzzleId { series: :hard, number } }

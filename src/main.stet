@@ -7,15 +7,21 @@ import screen_io { ScreenIo }
 import terminal
 import extra/term_ui as ui
 import ./app { App }
-import ./series
+import ./series { Number, PuzzleId }
 import ./view
 
 // Two Lamps, One Screen: hang shadow puppets so that two lamps cast two different scenes.
 data Options {
-  puzzle: series.Number = 1,  // start at this puzzle
-}
+  puzzle: Number?,  // start at this ordinary puzzle
+  hard: Number?,    // start at this hard puzzle
+} where puzzle is none or hard is none, "--puzzle and --hard can't be used together"
 
-Options is cli.Cli { puzzle as "--puzzle N" }
+Options is cli.Cli { puzzle as "--puzzle N", hard as "--hard N" }
+
+fn Options.first_puzzle(self) -> PuzzleId {
+  if @hard is some(number) { return PuzzleId { series: :hard, number } }
+  PuzzleId { series: :ordinary, number: @puzzle else 1 }
+}
 
 // How long the program has to finish after a signal such as SIGTERM.
 const time_to_stop = 5s
@@ -40,7 +46,7 @@ fn run_on_screen(edit app: App) -> ui.Ending {
 
 fn main() -> u8 {
   options = cli.read<Options>("two-lamps") catch e { return cli.report(e) }
-  var app = App.new(options.puzzle)
+  var app = App.new(options.first_puzzle())
   ending = run_on_screen(edit app) catch e {
     return io.report(1, "two-lamps: can't use the terminal: {e}")
   }

@@ -71,3 +71,24 @@ test "there's no puzzle 0" {
   Env.arguments = ["--puzzle", "0"]
   expect main() == 2
 }
+
+test "--hard starts at a hard puzzle" {
+  run_as_written()
+  (number, title) = each(("3", "Hard 3"), ("9223372036854775807", "9223372036854775807"))
+  Env.arguments = ["--hard", number]
+  Stdin.after(1s, "q")
+  expect main() == 0 and Stdout.out.contains("Hard") and Stdout.out.contains(title)
+}
+
+test "a bad hard number, or both options, is refused before the screen is touched" {
+  arguments = each(
+    "--hard 0",
+    "--hard x",
+    "--hard 9223372036854775808",
+    "--hard 2 --puzzle 3",
+    "--puzzle 1 --hard 1",
+  )
+  Env.arguments = arguments.words().map(word => copy word)
+  expect main() == 2 and Stdout.out.is_empty()
+  expect Log.lines.any(line => line.contains("--hard"))
+}

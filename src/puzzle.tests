@@ -1,8 +1,7 @@
 import ./app { App }
 import ./game { Game, Move }
-import ./hard
-import ./helpers { bar, stage_of }
-import ./series
+import ./helpers { bar, hard, ordinary, stage_of }
+import ./series { PuzzleId }
 import ./solver
 import ./stage { Hung, Pose, Rail, Side }
 
@@ -65,7 +64,7 @@ fn shadow_of(hung: Hung, lamp: Lamp) -> Set<(Int, Int)> {
 
 // Measures a generated answer against NOTES.md, with none of the generator's own sums.
 fn expect_fair(number: series.Number) {
-  answer = series.puzzle_at(number).answer.puppets
+  answer = series.puzzle_at(ordinary(number)).answer.puppets
   expect Set.of(answer.map(hung => hung.pose.rail)).size == 3
 
   scenes = Lamp.all.map(lamp => answer.map(hung => shadow_of(hung, lamp)))
@@ -95,7 +94,8 @@ test "the same goes for any later answer" (number: series.Number) {
 }
 
 // Measures a hard answer against NOTES.md, with none of the generator's own sums.
-fn expect_hard(puzzle: Puzzle) {
+fn expect_hard(number: series.Number) {
+  puzzle = series.puzzle_at(hard(number))
   answer = puzzle.answer.puppets
   expect Set.of(answer.map(hung => hung.pose.rail)).size == 3
 
@@ -143,10 +143,14 @@ fn can_move_unseen(answer: Stage, index: Size, lamp: Lamp) -> Bool {
   false
 }
 
-test "in a hard answer, each lamp hides a puppet, all can be found, and neither scene is enough" (
-  seed: Int,
-) {
-  for size in 4..=6 { expect_hard(hard.from_seed(seed, size)) }
+test "in hard 1 to 100, each lamp hides a puppet, all can be found, and neither scene is enough" {
+  set_time_limit(120s)
+  expect_hard(each(1..=100))
+}
+
+test "the same goes for any later hard puzzle" (number: series.Number) {
+  set_time_limit(120s)
+  expect_hard(number)
 }
 
 // Tries to bring a puppet to a pose with the player's moves, and says whether it got there.
@@ -186,8 +190,8 @@ fn is_in_way(hung: Hung, goal: Hung) -> Bool {
 }
 
 // Plays as someone who knows the answer would, filling the rails from the lamps outward.
-fn can_be_won(number: series.Number) -> Bool {
-  var game = Game.new(series.puzzle_at(number))
+fn can_be_won(id: PuzzleId) -> Bool {
+  var game = Game.new(series.puzzle_at(id))
   answer = copy game.puzzle.answer.puppets
   for rail in reverse Rail.all {
     for index, goal in answer {
@@ -201,18 +205,18 @@ fn can_be_won(number: series.Number) -> Bool {
 }
 
 test "the first generated puzzles can be won with the player's moves" {
-  expect can_be_won(each(2..=60))
+  expect can_be_won(ordinary(each(2..=60)))
 }
 
 test "so can any later one" (number: series.Number) {
-  if number > 1 { expect can_be_won(number) }
+  if number > 1 { expect can_be_won(ordinary(number)) }
 }
 
 test "the player in the proof wins, whatever was played before" (
   number: series.Number,
   moves: List<(u8, Move)>,
 ) {
-  var app = App.new(max(number, 2))
+  var app = App.new(each(ordinary(max(number, 2)), hard(number)))
   for (choice, move) in moves {
     app.pick(choice % 6)
     app.play(move)

@@ -1,33 +1,46 @@
-// The puzzles in order: the story, and then generated ones that slowly take more puppets.
+// The two series of puzzles, which slowly take more puppets. The ordinary one begins with the
+// story, and all the rest are generated.
 import ./generate { CastSize, is_small_cast }
+import ./hard
 import ./light { Lamp }
 import ./puzzle { Puzzle }
 import ./story
 
+pub type Series = ordinary | hard
 pub type Number = Int where it >= 1
+pub data PuzzleId { series: Series, number: Number }
 
-pub fn puzzle_at(number: Number) -> Puzzle {
+pub fn PuzzleId.is_story(self) -> Bool { @series is :ordinary and @number == 1 }
+
+pub fn puzzle_at(id: PuzzleId) -> Puzzle {
   // The cast grows by one every third puzzle, up to six.
-  claim if number > 1 { result.start.puppets.size == min(3 + (number - 1) / 3, 6) }
-  claim if number > 1 { is_small_cast(result.start.puppets) }
+  spec smallest = if id.series is :hard { 4 } else { 3 }
+  claim if not id.is_story() {
+    result.start.puppets.size == min(smallest + (id.number - 1) / 3, 6)
+  }
 
-  if number == 1 {
-    story.quarrel_and_embrace()
-  } else {
-    generate.from_seed(number, cast_size(number))
+  claim if not id.is_story() { is_small_cast(result.start.puppets) }
+
+  if id.is_story() { return story.quarrel_and_embrace() }
+  size = cast_size(id.series, id.number)
+  match id.series {
+    :ordinary => generate.from_seed(id.number, size)
+    :hard => hard.from_seed(id.number, size)
   }
 }
 
-table cast_size(number: Number) -> CastSize {
-  1..=3 => 3
-  4..=6 => 4
-  7..=9 => 5
-  else  => 6
+table cast_size(series: Series, number: Number) -> CastSize {
+  :ordinary | 1..=3 => 3
+  :ordinary | 4..=6 => 4
+  :ordinary | 7..=9 => 5
+  :hard     | 1..=3 => 4
+  :hard     | 4..=6 => 5
+  _         | _     => 6
 }
 
-pub table scene_title(number: Number, lamp: Lamp) -> Str {
-  1 | :first  => "The quarrel"
-  1 | :second => "The embrace"
-  _ | :first  => "First lamp"
-  _ | :second => "Second lamp"
+pub fn scene_title(id: PuzzleId, lamp: Lamp) -> Str {
+  match lamp {
+    :first => if id.is_story() { "The quarrel" } else { "First lamp" }
+    :second => if id.is_story() { "The embrace" } else { "Second lamp" }
+  }
 }

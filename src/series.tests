@@ -3,17 +3,17 @@
 import ./light { is_dark, screen_height, screen_width }
 
 // Each puppet's name, and the rail that it belongs on.
-fn playbill(number: Number) -> Text {
-  puzzle = puzzle_at(number)
+fn playbill(series: Series, number: Number) -> Text {
+  puzzle = puzzle_at(PuzzleId { series, number })
   cast = puzzle.start.puppets
   List.filled_by(cast.size, i => "{cast[i].puppet.name} {puzzle.hint(i).name}").join(", ")
 }
 
 // A hash of these puzzles' targets, and of the shadows that they start with, by both lamps.
-fn fingerprint(first: Number, last: Number) -> u32 {
+fn fingerprint(series: Series, first: Number, last: Number) -> u32 {
   var hash: u32 = 0
   for number in first..=last {
-    puzzle = puzzle_at(number)
+    puzzle = puzzle_at(PuzzleId { series, number })
     for lamp in Lamp.all {
       for x in 0..screen_width {
         for y in 0..screen_height {
@@ -28,19 +28,37 @@ fn fingerprint(first: Number, last: Number) -> u32 {
 }
 
 test playbill {
-  1  => "woman far, man middle, bolt far, heart near, tree far"
-  2  => "rabbit near, dancer far, dog middle"
-  4  => "dancer far, dog near, bird far, rabbit middle"
-  7  => "palm far, bird middle, house near, boat far, giraffe middle"
-  12 => "giraffe middle, moon far, kite middle, rabbit near, dog near, fish far"
+  :ordinary, 1  => "woman far, man middle, bolt far, heart near, tree far"
+  :ordinary, 2  => "rabbit near, dancer far, dog middle"
+  :ordinary, 4  => "dancer far, dog near, bird far, rabbit middle"
+  :ordinary, 7  => "palm far, bird middle, house near, boat far, giraffe middle"
+  :ordinary, 12 => "giraffe middle, moon far, kite middle, rabbit near, dog near, fish far"
 }
 
 test fingerprint {
-  1, 1                             => 3860663127
-  2, 3                             => 812026230
-  4, 6                             => 1415897842
-  7, 9                             => 2568861540
-  10, 40                           => 2937126888
-  1_000_000, 1_000_000             => 672529731
-  Int.max_value(), Int.max_value() => 376912288
+  :ordinary, 1, 1                             => 3860663127
+  :ordinary, 2, 3                             => 812026230
+  :ordinary, 4, 6                             => 1415897842
+  :ordinary, 7, 9                             => 2568861540
+  :ordinary, 10, 40                           => 2937126888
+  :ordinary, 1_000_000, 1_000_000             => 672529731
+  :ordinary, Int.max_value(), Int.max_value() => 376912288
+}
+
+fn target(puzzle: Puzzle, lamp: Lamp) -> List<Bool> {
+  List.filled_by(
+    screen_width * screen_height,
+    i => puzzle.wants_dark(lamp, i % screen_width, i / screen_width),
+  )
+}
+
+test "no two targets of hard 1 to 100 are the same" {
+  set_time_limit(120s)
+  var targets = Set<List<Bool>>()
+  for number in 1..=100 {
+    puzzle = puzzle_at(PuzzleId { series: :hard, number })
+    for lamp in Lamp.all { targets.add(target(puzzle, lamp)) }
+  }
+
+  expect targets.size == 200
 }

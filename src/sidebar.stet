@@ -4,10 +4,12 @@ import extra/tui { Frame, Run, Style }
 import ./app { App, Notice }
 import ./cotton
 import ./light { screen_width }
-import ./series { Number }
+import ./series { PuzzleId }
 
 const left = screen_width + 1
 const width = 19
+const cast_rows = 6
+const keys_top = 14
 
 const keys: List<Text> = [
   "←→ slide  , . by 5",
@@ -19,29 +21,38 @@ const keys: List<Text> = [
 ]
 
 pub fn draw(edit frame: Frame, app: App, palette: ColorSupport) {
-  frame.put(left, 0, title(app.number), Style { bold: true })
-  frame.put(left, 1, app.look.caption, Style { dim: true })
+  heading = title(app.id)
+  for row, line in heading { frame.put(left, row, line, Style { bold: true }) }
+  frame.put(left, heading.size, app.look.caption, Style { dim: true })
+
+  cast_top = heading.size + 1
   for index, hung in app.game.stage.puppets {
     pointer = if index == app.picked { "▸" } else { " " }
     style = if index == app.picked { Style { color: :yellow, bold: true } } else { Style {} }
     frame.put(
       left,
-      2 + index,
+      cast_top + index,
       "{pointer}{index + 1} {hung.puppet.name.pad_end(8)} {hung.pose.rail.name}",
       style,
     )
   }
 
-  frame.put_row(left, 8, legend(palette))
-  for row, line in tui.wrap([status(app)], width) { frame.put_row(left, 9 + row, line) }
-  for row, line in keys { frame.put(left, 14 + row, line, Style { dim: true }) }
+  // Under a title of two lines, the question before quitting needs the legend's row.
+  words_top = cast_top + cast_rows
+  var words = tui.wrap([status(app)], width)
+  if words_top + words.size < keys_top { words.insert(0, legend(palette)) }
+  for row, line in words { frame.put_row(left, words_top + row, line) }
+
+  for row, line in keys { frame.put(left, keys_top + row, line, Style { dim: true }) }
   frame.put(left, 23, "n p puzzle  q quit", Style { dim: true })
 }
 
-// The largest number just fits by itself.
-fn title(number: Number) -> Text {
-  full = "Puzzle {number}"
-  if full.size <= width { full } else { "{number}" }
+// The largest number just fits on a line by itself.
+fn title(id: PuzzleId) -> List<Text> {
+  word = if id.series is :hard { "Hard" } else { "Puzzle" }
+  full = "{word} {id.number}"
+  if full.size <= width { return [full] }
+  if id.series is :hard { [word, "{id.number}"] } else { ["{id.number}"] }
 }
 
 // Explains the colors of the picked puppet's shadow, if it has any.

@@ -3,9 +3,10 @@ import random
 import extra/tui { Color, Frame }
 import ./app { Look }
 import ./game { Move }
+import ./helpers { hard, ordinary }
 import ./light { Lamp }
 import ./puzzle { Mark }
-import ./series { Number }
+import ./series { PuzzleId, Series }
 import ./stage { Pose, Stage }
 
 const up = "\x1b[A"
@@ -43,8 +44,8 @@ const all_keys: List<Text> = [
 
 type Player { app: App, session: ui.Session, palette: ColorSupport = :ansi256 }
 
-fn Player.new(size: (Int, Int) = (80, 24), number: Int = 1) -> Player {
-  var player = Player { app: App.new(number), session: ui.Session.new(size) }
+fn Player.new(size: (Int, Int) = (80, 24), id: PuzzleId = ordinary(1)) -> Player {
+  var player = Player { app: App.new(id), session: ui.Session.new(size) }
   _ = player.press("")
   player
 }
@@ -127,7 +128,7 @@ test "with colors, the sidebar says whose the lighter shadow is, beside its two 
     (ColorSupport.ansi256, Color.numbered(240), Color.numbered(202)),
     (ColorSupport.true_color, Color.numbered(240), Color.numbered(202)),
   )
-  var player = Player.new(number: each(1, 12))
+  var player = Player.new(id: ordinary(each(1, 12)))
   player.palette = palette
   frame = player.press("")
   expect text_at(frame, 8, 61, 19) == "   lighter = picked"
@@ -188,7 +189,7 @@ test "the quarrel and the embrace can be won from the keyboard" {
 }
 
 test "a generated puzzle of six puppets can be won from the keyboard" {
-  var player = Player.new(number: 12)
+  var player = Player.new(id: ordinary(12))
   _ = player.press("4{down}{down}{right}{right}{right}f5{down}{down}f1{down}....f")
   _ = player.press("3{down}{left}{left}{left}2{right.repeat(33)}6{left.repeat(3)}")
   expect not player.app.game.is_won()
@@ -207,7 +208,7 @@ test "each key makes its one move, and changes nothing else" {
     (down, Move.toward_lamps),
     ("f", Move.flip),
   )
-  var player = Player.new(number: 2)
+  var player = Player.new(id: ordinary(2))
   _ = player.press("2{down}")
   var expected = copy player.app
   expected.play(move)
@@ -218,25 +219,25 @@ test "each key makes its one move, and changes nothing else" {
 // What a player expects of the keys, from README.md and NOTES.md. Where a move takes a puppet is
 // proved, so the model is told that.
 type Model {
-  number: Number,
+  id: PuzzleId,
   picked: Int = 0,
   lamp: Lamp = :first,
   look: Look = :compared,
   // Each opened puzzle's arrangements, from its start to the present one.
-  trails: Map<Number, List<Stage>>,
+  trails: Map<PuzzleId, List<Stage>>,
   is_asking: Bool = false,
   has_quit: Bool = false,
 }
 
-fn Model.new(number: Number, take trails: Map<Number, List<Stage>> = Map()) -> Model {
-  if not trails.has(number) { trails[number] = [series.puzzle_at(number).start] }
-  Model { number, trails }
+fn Model.new(id: PuzzleId, take trails: Map<PuzzleId, List<Stage>> = Map()) -> Model {
+  if not trails.has(id) { trails[id] = [series.puzzle_at(id).start] }
+  Model { id, trails }
 }
 
 fn Model.under_way(self) -> Int {
-  @trails.count((number, trail) => {
+  @trails.count((id, trail) => {
     now = trail[trail.size - 1]
-    now != trail[0] and not series.puzzle_at(number).is_solved_by(now)
+    now != trail[0] and not series.puzzle_at(id).is_solved_by(now)
   })
 }
 
@@ -251,7 +252,7 @@ fn Model.press(edit self, key: Str, moved: Stage) {
     return
   }
 
-  edit trail = @trails.get(@number) else panic("the puzzle is open")
+  edit trail = @trails.get(@id) else panic("the puzzle is open")
   count = trail[0].puppets.size
   match key {
     "1" | "2" | "3" | "4" | "5" | "6" => if key[0] - '1' < count { @picked = key[0] - '1' }
@@ -262,8 +263,10 @@ fn Model.press(edit self, key: Str, moved: Stage) {
     "h" | "y" => {}
     "u" => if trail.size > 1 { _ = trail.pop() }
     "r" => if trail.last() != trail[0] { trail.push(trail[0]) }
-    "n" => self = Model.new(@number + 1, @trails)
-    "p" => if @number > 1 { self = Model.new(@number - 1, @trails) }
+    "n" => self = Model.new(PuzzleId { ..@id, number: @id.number + 1 }, @trails)
+    "p" => if @id.number > 1 {
+      self = Model.new(PuzzleId { ..@id, number: @id.number - 1 }, @trails)
+    }
     else => if trail.last() != moved { trail.push(moved) }
   }
 }
@@ -271,20 +274,20 @@ fn Model.press(edit self, key: Str, moved: Stage) {
 test "a long run of keys does what a plain model does" (seed: Int) {
   set_time_limit(120s)
   var rng = random.new(seed)
-  number = rng.between(1, 12)
-  var player = Player.new(number: number), model = Model.new(number)
+  id = PuzzleId { series: Series.all[rng.below(2)], number: rng.between(1, 12) }
+  var player = Player.new(id: id), model = Model.new(id)
   keys = all_keys + ["q", "y"]
   for _ in 0..60 {
     key = keys[rng.below(keys.size)]
     frame = player.press(key)
     app = player.app
     model.press(key, app.game.stage)
-    expect (app.number, app.picked, app.lamp, app.look)
-      == (model.number, model.picked, model.lamp, model.look)
-    expect model.trails.get(app.number) is some(trail) and trail.last() == app.game.stage
+    expect (app.id, app.picked, app.lamp, app.look)
+      == (model.id, model.picked, model.lamp, model.look)
+    expect model.trails.get(app.id) is some(trail) and trail.last() == app.game.stage
     expect (app.is_asking, player.session.has_quit()) == (model.is_asking, model.has_quit)
     if model.has_quit {
-      (player, model) = (Player.new(number: number), Model.new(number))
+      (player, model) = (Player.new(id: id), Model.new(id))
     } else if model.is_asking {
       expect status(frame) == question_about(model.under_way().with_noun("puzzle"))
     }
@@ -292,7 +295,7 @@ test "a long run of keys does what a plain model does" (seed: Int) {
 }
 
 test "a hint names the answer's rail in the puzzle that's open, wherever the puppet is now" {
-  var player = Player.new(number: 11)
+  var player = Player.new(id: ordinary(11))
   _ = player.press("hn")
   hints = [
     "giraffe on the middle",
@@ -323,9 +326,10 @@ test "a puzzle is as it was left when the player comes back to it" {
 
 test "there's no puzzle before the first, or after the last number" {
   (number, key) = each((1, "p"), (Int.max_value(), "n"))
-  var player = Player.new(number: number)
+  id = each(ordinary(number), hard(number))
+  var player = Player.new(id: id)
   _ = player.press(key)
-  expect player.app.number == number
+  expect player.app.id == id
 }
 
 // The words in the sidebar's five lines of status, joined again.
@@ -371,12 +375,56 @@ test "the sidebar lists the cast, and points to the puppet that's picked" {
 
 test "a long puzzle number is shown in full" {
   number = each(999_999_999_999, 1_799_356_701_123, Int.max_value())
-  var player = Player.new(number: number)
+  var player = Player.new(id: ordinary(number))
   expect player.press("").text().lines()[0].trim_end().ends_with(" {number}")
 }
 
+// The sidebar's lines above the keys.
+fn sidebar_lines(frame: Frame) -> List<Text> {
+  List.filled_by(14, row => copy text_at(frame, row, 61, 19).trim())
+}
+
+test "the hard series has its own titles and casts, and n and p stay in it" {
+  var player = Player.new(id: hard(1))
+  for (keys, number, size) in [("", 1, 4), ("p", 1, 4), ("nnn", 4, 5), ("nnn", 7, 6)] {
+    frame = player.press(keys)
+    lines = sidebar_lines(frame)
+    expect lines[0] == "Hard {number}" and lines[2..8].count(line => line != "") == size
+    expect frame.text().contains("First lamp") and frame.text().contains("Second lamp")
+  }
+
+  _ = player.press("q")
+  expect player.session.has_quit()
+}
+
+test "a hard number takes a line of its own from 15 digits on" {
+  (number, first, second) = each(
+    (99_999_999_999_999, "Hard 99999999999999", "shadow and target"),
+    (100_000_000_000_000, "Hard", "100000000000000"),
+    (Int.max_value(), "Hard", "9223372036854775807"),
+  )
+  var player = Player.new(id: hard(number))
+  expect sidebar_lines(player.press(""))[..2] == [first, second]
+}
+
+test "under a title of two lines, the rest of the sidebar is whole" {
+  (keys, words) = each(
+    ("n", "lighter = picked Cover the missing shadow, with none astray, by both lamps at once."),
+    ("u", "lighter = picked There's nothing to undo."),
+    ("fq", question_about("1 puzzle")),
+  )
+  var player = Player.new(id: hard(Int.max_value()))
+  lines = sidebar_lines(player.press(keys))
+  expect lines[..3] == ["Hard", "9223372036854775807", "shadow and target"]
+  for index, hung in player.app.game.stage.puppets {
+    expect lines[3 + index].trim_prefix("▸") == "{index + 1} {hung.puppet.name.pad_end(8)} far"
+  }
+
+  expect lines[9..].join(" ").trim() == words
+}
+
 test "a shadow is only said to miss the screen by the lamp that pushes it off" {
-  var player = Player.new(number: 12)
+  var player = Player.new(id: ordinary(12))
   expect status(player.press("2{down}{down},")).starts_with("Cover")
   expect status(player.press(" ")) == "By this lamp, the moon's shadow misses the screen."
 }
@@ -394,7 +442,7 @@ fn lit_words(frame: Frame) -> List<Text> {
 }
 
 test "the picked puppet, its rail and the lamp that's on are lit, and nothing else is" {
-  var player = Player.new(number: 2)
+  var player = Player.new(id: ordinary(2))
   expect lit_words(player.press(""))
     == ["▸1 rabbit   far", "[ 1  ]", "far    ×1 shift 1", "First lamp", `\☼/`]
   expect lit_words(player.press("3{down} "))
@@ -465,7 +513,7 @@ test "without colors, the scores have the glyphs for missing and stray shadow" {
 test "without colors, whatever is pressed, every cell has the glyph for its two squares" (
   choices: List<u8>,
 ) {
-  var player = Player.new(number: each(1, 12))
+  var player = Player.new(id: ordinary(each(1, 12)))
   player.palette = each(:plain, :no_color)
   for keys in ["", keys_for(choices).replace("v", "")] {  // v hides the marks.
     frame = player.press(keys)
@@ -574,10 +622,10 @@ fn inked_cells(frame: Frame) -> List<(Int, Int)> {
 }
 
 test "in any puzzle, nothing is cut off by the window, and no part draws over another" (
-  number: Number,
+  id: PuzzleId,
   choices: List<u8>,
 ) {
-  var player = Player.new(number: number)
+  var player = Player.new(id: id)
   _ = player.press(keys_for(choices) + each("", "rfq"))
 
   // A frame drops what doesn't fit, so each part gets one of its own with room to spare.
@@ -600,7 +648,7 @@ fn text_at(frame: Frame, row: Int, column: Int, width: Int) -> Text {
 test "whatever is pressed, every puppet is listed, and is drawn where it hangs" (
   choices: List<u8>,
 ) {
-  var player = Player.new(number: each(1, 12))
+  var player = Player.new(id: ordinary(each(1, 12)))
   frame = player.press(keys_for(choices))
   for index, hung in player.app.game.stage.puppets {
     rail = hung.pose.rail
@@ -629,7 +677,7 @@ test "a flip changes the ends of that puppet's bar and no other, with or without
 }
 
 test "the sidebar lists the keys" {
-  var player = Player.new(number: 12)
+  var player = Player.new(id: ordinary(12))
   frame = player.press("")
   expect [14, 15, 16, 17, 18, 19, 23].map(row => text_at(frame, row, 61, 19)) == [
     "←→ slide  , . by 5 ",
