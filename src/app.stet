@@ -27,6 +27,8 @@ pub type App {
   pub readonly notice: Notice? = none,
   // The player has been asked whether to quit, and hasn't answered.
   pub readonly is_asking: Bool = false,
+  // Where the player last was in the other series.
+  other_number: Number = 1,
   // The other puzzles that have been opened, as they were left.
   set_aside: Map<PuzzleId, Frozen<Game>> = Map(),
 }
@@ -38,17 +40,24 @@ pub type App {
   claim @id.is_story() or is_small_cast(@game.puzzle.start.puppets)
   claim every id, kept in @set_aside { id.is_story() or is_small_cast(kept.puzzle.start.puppets) }
   // What's done in one puzzle never touches another.
-  claim every method except [turn] {
+  claim every method except [turn, switch_series, open] {
     @id == old @id and @game.puzzle == old @game.puzzle and @set_aside == old @set_aside
   }
   // Picking, looking, a hint and the question before quitting move nothing, and lose nothing that
   // could be undone.
-  claim every method except [turn, play, undo, restart] { @game == old @game }
+  claim every method except [turn, switch_series, open, play, undo, restart] { @game == old @game }
 
 // The player's attempt at a puzzle, or none if it hasn't been opened.
 spec fn App.game_at(self, id: PuzzleId) -> Game? {
   if id == @id { return @game }
   (try @set_aside.get(id)).value
+}
+
+// No work is lost, on any puzzle that had been opened.
+spec fn keeps_every_game(before: App, after: App) -> Bool {
+  every opened: PuzzleId {
+    if before.game_at(opened) is some(left) { after.game_at(opened) == left }
+  }
 }
 
 spec fn is_at_start(game: Game, puzzle: Puzzle) -> Bool {
@@ -66,6 +75,7 @@ spec fn is_undoable(before: Game, after: Game) -> Bool {
 
 pub fn App.new(id: PuzzleId) -> App {
   claim result.id == id and is_at_start(result.game, series.puzzle_at(id))
+  claim result.other_number == 1
 
   App { id, game: Game.new(series.puzzle_at(id)) }
 }
@@ -74,19 +84,29 @@ pub fn App.new(id: PuzzleId) -> App {
 pub fn App.turn(edit self, step: Int) {
   spec wanted = old @id.number + step
   claim @id.number == if 1 <= wanted <= Int.max_value() { wanted } else { old @id.number }
-  claim @id.series == old @id.series
+  claim @id.series == old @id.series and @other_number == old @other_number
   claim if (old self).game_at(@id) is none { is_at_start(@game, series.puzzle_at(@id)) }
-
-  // No work is lost, on this puzzle or any other.
-  claim every opened: PuzzleId {
-    if (old self).game_at(opened) is some(left) { @game_at(opened) == left }
-  }
+  claim keeps_every_game(old self, self)
 
   number = Number.of(@id.number.checked_add(step) else return) else return
-  id = PuzzleId { ..@id, number }
+  @open(PuzzleId { ..@id, number })
+}
+
+pub fn App.switch_series(edit self) {
+  claim @id.series != old @id.series
+  claim @id.number == old @other_number and @other_number == old @id.number
+  claim if (old self).game_at(@id) is none { is_at_start(@game, series.puzzle_at(@id)) }
+  claim keeps_every_game(old self, self)
+
+  @open(PuzzleId { series: @id.series.other(), number: @other_number })
+}
+
+// Sets this puzzle aside, and opens another as it was left.
+fn App.open(edit self, id: PuzzleId) {
+  other_number = if id.series == @id.series { @other_number } else { @id.number }
   @set_aside[@id] = Frozen.of(@game)
   game = @set_aside.swap_remove(id).map(kept => kept.value) else Game.new(series.puzzle_at(id))
-  self = App { id, game, set_aside: @set_aside }
+  self = App { id, game, other_number, set_aside: @set_aside }
 }
 
 pub fn App.picked_puppet(self) -> Hung {

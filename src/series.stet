@@ -7,6 +7,12 @@ import ./puzzle { Puzzle }
 import ./story
 
 pub type Series = ordinary | hard
+
+pub table Series.other(self) -> Series {
+  :ordinary => :hard
+  :hard     => :ordinary
+}
+
 pub type Number = Int where it >= 1
 pub data PuzzleId { series: Series, number: Number }
 

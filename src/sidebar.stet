@@ -14,7 +14,7 @@ const keys_top = 14
 const keys: List<Text> = [
   "←→ slide  , . by 5",
   "↑↓ rail   f flip",
-  "Tab next puppet",
+  "Tab pick  s series",
   "Space other lamp",
   "u undo    r restart",
   "v view    h hint",
@@ -77,8 +77,9 @@ fn status(app: App) -> Run {
   }
 
   if app.game.is_won() {
+    invitation = if app.id.is_story() { ", or s for the hard series" } else { "" }
     return Run {
-      text: "Bravo! Both scenes are right. Press n for the next puzzle.",
+      text: "Bravo! Both scenes are right. Press n for the next puzzle{invitation}.",
       style: Style { color: :green, bold: true },
     }
   }

@@ -85,4 +85,5 @@ fn handle_keys(edit app: App) {
   if ui.is_pressed(:char('v')) { app.next_look() }
   if ui.is_pressed(:char('n')) { app.turn(1) }
   if ui.is_pressed(:char('p')) { app.turn(-1) }
+  if ui.is_pressed(:char('s')) { app.switch_series() }
 }

@@ -40,6 +40,7 @@ const all_keys: List<Text> = [
   "r",
   "n",
   "p",
+  "s",
 ]
 
 type Player { app: App, session: ui.Session, palette: ColorSupport = :ansi256 }
@@ -193,7 +194,7 @@ test "a generated puzzle of six puppets can be won from the keyboard" {
   _ = player.press("4{down}{down}{right}{right}{right}f5{down}{down}f1{down}....f")
   _ = player.press("3{down}{left}{left}{left}2{right.repeat(33)}6{left.repeat(3)}")
   expect not player.app.game.is_won()
-  expect status(player.press(left)).starts_with("Bravo!")
+  expect status(player.press(left)) == "Bravo! Both scenes are right. Press n for the next puzzle."
 }
 
 test "each key makes its one move, and changes nothing else" {
@@ -225,13 +226,21 @@ type Model {
   look: Look = :compared,
   // Each opened puzzle's arrangements, from its start to the present one.
   trails: Map<PuzzleId, List<Stage>>,
+  // Every puzzle that has been on the screen, in order.
+  visits: List<PuzzleId>,
   is_asking: Bool = false,
   has_quit: Bool = false,
 }
 
-fn Model.new(id: PuzzleId, take trails: Map<PuzzleId, List<Stage>> = Map()) -> Model {
-  if not trails.has(id) { trails[id] = [series.puzzle_at(id).start] }
-  Model { id, trails }
+fn Model.new(id: PuzzleId) -> Model {
+  var model = Model { id, trails: Map(), visits: [] }
+  model.visit(id)
+  model
+}
+
+fn Model.visit(edit self, id: PuzzleId) {
+  if not @trails.has(id) { @trails[id] = [series.puzzle_at(id).start] }
+  self = Model { id, trails: @trails, visits: @visits + [id] }
 }
 
 fn Model.under_way(self) -> Int {
@@ -263,9 +272,11 @@ fn Model.press(edit self, key: Str, moved: Stage) {
     "h" | "y" => {}
     "u" => if trail.size > 1 { _ = trail.pop() }
     "r" => if trail.last() != trail[0] { trail.push(trail[0]) }
-    "n" => self = Model.new(PuzzleId { ..@id, number: @id.number + 1 }, @trails)
-    "p" => if @id.number > 1 {
-      self = Model.new(PuzzleId { ..@id, number: @id.number - 1 }, @trails)
+    "n" => @visit(PuzzleId { ..@id, number: @id.number + 1 })
+    "p" => if @id.number > 1 { @visit(PuzzleId { ..@id, number: @id.number - 1 }) }
+    "s" => {
+      first = if @id.series is :hard { ordinary(1) } else { hard(1) }
+      @visit(@visits.last_where(visited => visited.series == first.series) else first)
     }
     else => if trail.last() != moved { trail.push(moved) }
   }
@@ -348,7 +359,10 @@ test "the sidebar says how things stand" {
     (up, "There's no room for the woman that way."),
     ("3{down}", "By this lamp, the bolt's shadow misses the screen."),
     ("3{down}{down}{down} ", "By this lamp, the bolt's shadow misses the screen."),
-    (story_solution, "Bravo! Both scenes are right. Press n for the next puzzle."),
+    (
+      story_solution,
+      "Bravo! Both scenes are right. Press n for the next puzzle, or s for the hard series.",
+    ),
     ("{story_solution}f", "This one is won. Press n for the next puzzle, or r to play it again."),
     ("4h", "Try the heart on the near rail."),
     ("4h\th", "Try the tree on the far rail."),
@@ -395,6 +409,41 @@ test "the hard series has its own titles and casts, and n and p stay in it" {
 
   _ = player.press("q")
   expect player.session.has_quit()
+}
+
+test "s opens the other series where it was left, or at its first puzzle" {
+  (start, keys, reached) = each(
+    (ordinary(1), "s", hard(1)),
+    (ordinary(1), "sp", hard(1)),
+    (ordinary(1), "spnnn", hard(4)),
+    (ordinary(1), "spnnnnnn", hard(7)),
+    (ordinary(5), "snns", ordinary(5)),
+    (ordinary(5), "snnss", hard(3)),
+    (hard(9), "s", ordinary(1)),
+    (hard(9), "ss", hard(9)),
+    (hard(9), "s2 vss", ordinary(1)),
+  )
+  var player = Player.new(id: start), afresh = Player.new(id: reached)
+  expect player.press(keys).runs() == afresh.press("").runs()
+  _ = player.press("q")
+  expect player.session.has_quit()
+}
+
+test "hard 2 and ordinary 2 are each kept, undone and counted by themselves" {
+  var player = Player.new(id: ordinary(2))
+  ordinary_flipped = player.press("f").runs()
+  hard_flipped = player.press("snf").runs()
+  expect status(player.press("q")) == question_about("2 puzzles")
+  expect player.press("s").runs() == hard_flipped and player.app.id == hard(2)
+  expect player.press("s").runs() == ordinary_flipped
+  _ = player.press("usuq")
+  expect player.session.has_quit()
+}
+
+test "s doesn't switch in a window that's too small" {
+  var player = Player.new(each((79, 24), (80, 23)))
+  _ = player.press("s")
+  expect player.app.id == ordinary(1)
 }
 
 test "a hard number takes a line of its own from 15 digits on" {
@@ -585,7 +634,7 @@ test "a scene isn't called matched while it has just stray shadow, or just missi
 
 test "whatever is pressed, the score counts the squares that are marked" (choices: List<u8>) {
   var player = Player.new()
-  keys = [up, down, left, right, ",", ".", "f", "\t", " ", "u", "r", "h", "n", "p"]
+  keys = [up, down, left, right, ",", ".", "f", "\t", " ", "u", "r", "h", "n", "p", "s"]
   frame = player.press(choices.first_items(30).map(choice => keys[choice % keys.size]).join(""))
   marks = squares(frame).flat_map(line => line.map(color => mark_shown(color)))
   tally = player.app.game.puzzle.tally(player.app.game.stage, player.app.lamp)
@@ -682,7 +731,7 @@ test "the sidebar lists the keys" {
   expect [14, 15, 16, 17, 18, 19, 23].map(row => text_at(frame, row, 61, 19)) == [
     "←→ slide  , . by 5 ",
     "↑↓ rail   f flip   ",
-    "Tab next puppet    ",
+    "Tab pick  s series ",
     "Space other lamp   ",
     "u undo    r restart",
     "v view    h hint   ",
