@@ -2,13 +2,13 @@
 // terminal.
 import ./game { Game, Move, leads_to }
 import ./generate { is_small_cast }
-import ./light { Lamp }
+import ./light { Lamp, is_hidden }
 import ./puzzle { Puzzle }
 import ./series { Number, PuzzleId }
 import ./stage { Hung, Rail, moves_only }
 
 // An answer to the last key, which is shown until the next.
-pub type Notice = no_room | already_won | nothing_to_undo | hint(Rail)
+pub type Notice = no_room | already_won | nothing_to_undo | hint(Rail, hidden_by: Lamp?)
 
 // What the screen shows of the shadow and its target.
 pub table Look | caption: Str {
@@ -168,9 +168,17 @@ pub fn App.restart(edit self) {
 }
 
 pub fn App.ask_for_hint(edit self) {
-  claim @notice == :hint(@game.puzzle.hidden().puppets[@picked].pose.rail)
+  spec answer = (old @game).puzzle.hidden()
+  claim @notice is some(:hint(rail, _)) and rail == answer.puppets[@picked].pose.rail
+  claim @notice is some(:hint(_, named))
+    and if named is some(lamp) {
+      @id.series is :hard and is_hidden(answer, lamp, @picked)
+    } else {
+      @id.series is :ordinary or every lamp: Lamp { not is_hidden(answer, lamp, @picked) }
+    }
 
-  @notice = :hint(@game.puzzle.hint(@picked))
+  hidden_by = if @id.series is :hard { @game.puzzle.hiding_lamp(@picked) } else { none }
+  @notice = :hint(@game.puzzle.hint(@picked), hidden_by)
 }
 
 pub fn App.dismiss_notice(edit self) { @notice = none }

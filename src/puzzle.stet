@@ -1,5 +1,5 @@
 // A pair of targets, and how an arrangement is judged against them.
-import ./light { Lamp, is_dark, screen_height, screen_width }
+import ./light { Lamp, hides, is_dark, screen_height, screen_width }
 import ./stage { Rail, Stage }
 
 // The targets are the shadows of `answer`, which the player never sees.
@@ -84,6 +84,13 @@ pub fn Puzzle.hint(self, index: Size) -> Rail {
   proved require index < @start.puppets.size
 
   @answer.puppets[index].pose.rail
+}
+
+// The lamp that hides a puppet in the hidden arrangement, if one does.
+pub fn Puzzle.hiding_lamp(self, index: Size) -> Lamp? {
+  proved require index < @start.puppets.size
+
+  Lamp.all.first_where(lamp => hides(@answer, lamp, index))
 }
 
 // How a square compares with the target. The first two are right.

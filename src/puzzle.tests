@@ -107,6 +107,7 @@ fn expect_hard(number: series.Number) {
       layers = on_screen(shadow).map(square => shadows.count(other => other.has(square)))
       if layers.count(count => count == 1) * 3 >= shadow.size * 2 { findable.add(index) }
       if layers.count(count => count > 1) == shadow.size { hidden.push(index) }
+      expect (puzzle.hiding_lamp(index) == lamp) == hidden.has(index)
     }
 
     expect hidden.any(index => can_move_unseen(puzzle.answer, index, lamp))

@@ -106,6 +106,8 @@ fn notice_text(notice: Notice, name: Str) -> Text {
     :no_room => "There's no room for the {name} that way."
     :already_won => "This one is won. Press n for the next puzzle, or r to play it again."
     :nothing_to_undo => "There's nothing to undo."
-    :hint(rail) => "Try the {name} on the {rail.name} rail."
+    :hint(rail, none) => "Try the {name} on the {rail.name} rail."
+    :hint(rail, some(lamp)) =>
+      "Try the {name} on the {rail.name} rail. The {lamp.name} lamp hides it."
   }
 }
