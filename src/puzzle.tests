@@ -226,3 +226,10 @@ test "the player in the proof wins, whatever was played before" (
   solver.win(edit app, app.game.puzzle.answer)
   expect app.game.is_won()
 }
+
+test "the first hard puzzles don't start won, and the player in the proof wins them" {
+  var app = App.new(hard(each(1..=20)))
+  expect not app.game.is_won()
+  solver.win(edit app, app.game.puzzle.answer)
+  expect app.game.is_won()
+}

@@ -33,6 +33,9 @@ test playbill {
   :ordinary, 4  => "dancer far, dog near, bird far, rabbit middle"
   :ordinary, 7  => "palm far, bird middle, house near, boat far, giraffe middle"
   :ordinary, 12 => "giraffe middle, moon far, kite middle, rabbit near, dog near, fish far"
+  :hard, 1      => "palm far, fish middle, rabbit near, bird far"
+  :hard, 4      => "palm middle, giraffe far, goose middle, bird far, house near"
+  :hard, 7      => "house middle, bird near, palm far, dancer far, moon far, giraffe far"
 }
 
 test fingerprint {
@@ -43,6 +46,11 @@ test fingerprint {
   :ordinary, 10, 40                           => 2937126888
   :ordinary, 1_000_000, 1_000_000             => 672529731
   :ordinary, Int.max_value(), Int.max_value() => 376912288
+  :hard, 1, 3                                 => 3807371230
+  :hard, 4, 6                                 => 2953334879
+  :hard, 7, 100                               => 476624726
+  :hard, 1_000_000, 1_000_000                 => 683761836
+  :hard, Int.max_value(), Int.max_value()     => 2734059722
 }
 
 fn target(puzzle: Puzzle, lamp: Lamp) -> List<Bool> {

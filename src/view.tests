@@ -197,6 +197,35 @@ test "a generated puzzle of six puppets can be won from the keyboard" {
   expect status(player.press(left)) == "Bravo! Both scenes are right. Press n for the next puzzle."
 }
 
+// These keys hang the rabbit and the fish of hard 1, which leaves the two puppets that hide.
+const hard_opening = "3{down}{down},{left}f2{down}..{right}{right}f"
+const palm_home = "1{left}{left}"
+const bird_home = "4f,,,,{left.repeat(3)}"
+
+test "in hard 1, either scene can be matched without the other, and that doesn't win" {
+  (keys, lamp) =
+    each(("{bird_home}{right}{palm_home}", Lamp.first), ("{palm_home}f{bird_home}", Lamp.second))
+  var player = Player.new(id: hard(1))
+  frame = player.press(hard_opening + keys)
+  expect score(frame, lamp) == "✓ matched" and score(frame, lamp.other()).contains("missing")
+  expect not player.app.game.is_won()
+  expect status(player.press("q")) == question_about("1 puzzle")
+}
+
+test "hard 1 is won by both scenes, and then the lamps take turns and q quits at once" {
+  var player = Player.new(id: hard(1))
+  frame = player.press(hard_opening + palm_home + bird_home)
+  expect status(frame) == "Bravo! Both scenes are right. Press n for the next puzzle."
+  for lamp in [Lamp.second, Lamp.first] {
+    player.session.advance(2s)
+    _ = player.press("")
+    expect player.app.lamp == lamp
+  }
+
+  _ = player.press("q")
+  expect player.session.has_quit()
+}
+
 test "each key makes its one move, and changes nothing else" {
   (key, move) = each(
     (left, Move.slide(:left)),

@@ -39,8 +39,19 @@ fn main() {
   // Each of these generates a puzzle, and most have the largest cast.
   terminal.add("nf".repeat(40).bytes)
   wait_for(terminal, edit screen, "Puzzle 41")
-  terminal.add("q".bytes)
-  wait_for(terminal, edit screen, "40 puzzles under")
+
+  for number in 1..=100 {
+    key = if number == 1 { "s" } else { "n" }
+    pressed_at = Clock.monotonic()
+    terminal.add(key.bytes)
+    wait_for(terminal, edit screen, "Hard {number}")
+    waited = Clock.monotonic() - pressed_at
+    if waited > 250ms { panic("hard {number} took {waited} to open") }
+  }
+
+  terminal.add("fsq".bytes)
+  wait_for(terminal, edit screen, "Puzzle 41")
+  wait_for(terminal, edit screen, "41 puzzles under")
   terminal.add("y".bytes)
 
   // Read to the end, since it can't end while the terminal's buffer is full.
