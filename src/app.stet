@@ -43,6 +43,7 @@ pub type App {
   claim every method except [turn, switch_series, open] {
     @id == old @id and @game.puzzle == old @game.puzzle and @set_aside == old @set_aside
   }
+  claim every method except [switch_series, open] { @other_number == old @other_number }
   // Picking, looking, a hint and the question before quitting move nothing, and lose nothing that
   // could be undone.
   claim every method except [turn, switch_series, open, play, undo, restart] { @game == old @game }
@@ -84,7 +85,7 @@ pub fn App.new(id: PuzzleId) -> App {
 pub fn App.turn(edit self, step: Int) {
   spec wanted = old @id.number + step
   claim @id.number == if 1 <= wanted <= Int.max_value() { wanted } else { old @id.number }
-  claim @id.series == old @id.series and @other_number == old @other_number
+  claim @id.series == old @id.series
   claim if (old self).game_at(@id) is none { is_at_start(@game, series.puzzle_at(@id)) }
   claim keeps_every_game(old self, self)
 

@@ -34,7 +34,7 @@ pub fn from_seed(seed: Int, size: CastSize) -> Puzzle {
   }
 }
 
-spec fn uses_every_rail(stage: Stage) -> Bool {
+pub spec fn uses_every_rail(stage: Stage) -> Bool {
   every rail in Rail.all {
     any hung in stage.puppets { hung.pose.rail == rail }
   }

@@ -1,7 +1,7 @@
 // The two series of puzzles, which slowly take more puppets. The ordinary one begins with the
 // story, and all the rest are generated.
 import ./generate { CastSize, is_small_cast }
-import ./hard
+import ./hard { is_hard }
 import ./light { Lamp }
 import ./puzzle { Puzzle }
 import ./story
@@ -26,6 +26,7 @@ pub fn puzzle_at(id: PuzzleId) -> Puzzle {
   }
 
   claim if not id.is_story() { is_small_cast(result.start.puppets) }
+  claim if id.series is :hard { is_hard(result.hidden()) }
 
   if id.is_story() { return story.quarrel_and_embrace() }
   size = cast_size(id.series, id.number)
