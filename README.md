@@ -4,6 +4,9 @@ A shadow puzzle for the terminal. Flat puppets hang on three rails behind a cott
     stet build
     tmp/main               # starts with the quarrel
     tmp/main --puzzle 12   # starts at a later puzzle
+    tmp/main --hard 3      # starts in the hard series
+
+There are two series, each numbered from 1. In a generated *ordinary* puzzle, every puppet shows by both lamps. In a *hard* one, each lamp hides a puppet in the others' shadows, so neither scene is enough.
 
 It needs a window of at least 80 by 24, and looks best with 256 colors.
 
@@ -35,9 +38,10 @@ Below the screen are the rails, seen from above, and the lamps. Each puppet is a
 | f | Flips it |
 | Space | Lights the other lamp |
 | v | Shows the target alone, your shadow alone, or both |
-| h | Names the picked puppet's rail in the hidden arrangement |
+| h | Names the picked puppet's rail in the hidden arrangement. In a hard puzzle, it also says which lamp hides it, if one does |
 | u, r | Undoes a move, or restarts the puzzle |
-| n, p | Turns to the next puzzle, or the one before |
+| n, p | Turns to the next puzzle, or the one before, in this series |
+| s | Switches to the other series, where you last were in it |
 | q | Quits, but asks first if any puzzle is under way |
 | Ctrl-C | Quits without asking |
 
@@ -50,14 +54,15 @@ The proofs begin after a key has been turned into an action, and stop before any
 - A slide goes to the next spot where the puppet fits, and a long one goes five such spots, or as many as there are. A change of rail goes to the first rail that way with room, at the spot that keeps the point midway between its two shadows closest. A flip mirrors the puppet in place.
 - A move is refused exactly when the puzzle is won, or there's no room that way.
 - Undo brings back the arrangement from before the last move or restart. A restart brings back the first one.
-- Picking, changing the lamp or the view, asking for a hint and turning to another puzzle lose no arrangement, and nothing that could be undone. Nothing that's done in one puzzle changes another.
+- Picking, changing the lamp or the view, asking for a hint, turning to another puzzle and switching series lose no arrangement, and nothing that could be undone. Nothing that's done in one puzzle changes another, in either series.
+- Turning stays within a series. Switching opens the other one where you last were in it, or at its puzzle 1 the first time.
 - Trying to quit asks first exactly when some puzzle that's been opened is under way. Putting the question up and taking it away change no puzzle, and nothing that could be undone.
 - Each solid square of a puppet casts a block of its rail's size, shifted by its rail's amount, and nothing else is dark. Nearer the lamps, both numbers are larger.
 - The game is won exactly when both outlines match the targets on every square, which is exactly when no square is missing or stray.
 - Each lamp's counts are the numbers of its missing and stray squares. A scene counts as matched exactly when it has none, and both do exactly when the game is won.
 - With or without colors, two cells are given the same glyph and colors only if their upper squares have the same mark, and so do their lower ones.
-- The targets are the shadows of a legal arrangement, and a hint gives the picked puppet's rail in it.
-- Every generated puzzle can be won by picking and moving puppets, from its start or from any other position. The proof is a player that knows the answer, in src/solver.stet.
+- The targets are the shadows of a legal arrangement, and a hint gives the picked puppet's rail in it. A hint names a lamp exactly when the puzzle is hard and a lamp hides that puppet there, and the lamp that it names does.
+- Every generated puzzle, ordinary or hard, can be won by picking and moving puppets, from its start or from any other position. The proof is a player that knows the answer, in src/solver.stet.
 - A generated puzzle has as many puppets as its number calls for, and its answer uses all three rails.
 
 The player in src/solver.stet is proved to finish without a panic. The other proofs are about calls that return, and the program as a whole isn't proved free of panics.
@@ -65,15 +70,18 @@ The player in src/solver.stet is proved to finish without a panic. The other pro
 ## What's checked each time a puzzle is made
 It's proved that no puzzle is given out without passing these checks.
 - The answer has the player's puppets, and the puzzle doesn't start solved.
-- In a generated answer, every puppet shows by both lamps, and all but two at most are tangled with others. That this check measures shadows rightly is only tested, by measuring a sample of answers another way.
+- In a generated ordinary answer, every puppet shows by both lamps, and all but two at most are tangled with others. That this check measures shadows rightly is only tested, by measuring a sample of answers another way.
+- In a hard answer, each lamp hides a puppet: its whole shadow falls on the screen, and others shade every square of it.
+- Neither scene of a hard puzzle is enough. For each lamp, some legal arrangement of its puppets matches that target exactly and fails the other.
+- In a hard answer, every puppet casts two thirds of its shadow alone by one lamp. That this check measures shadows rightly is only tested, by measuring hard 1 to 100 and a sample of later ones another way.
 
 ## What's only tested
 - That the first puzzle can be won. A test plays it by its keys.
-- That the generator finds a puzzle. It tries until one passes the checks, and isn't proved to end.
-- That a puzzle's two targets differ from each other.
-- That a number still gives the puzzle that it always has. Puzzles 1 to 40 and two much later ones are recorded in src/series.tests.
+- That the generators find a puzzle. They try until one passes the checks, and aren't proved to end. test/run.stet gives each of hard 1 to 100 a quarter of a second to open.
+- That a puzzle's two targets differ from each other, and that no two of hard 1 to 100 share one.
+- That a number still gives the puzzle that it always has. Ordinary 1 to 40, hard 1 to 100 and two much later ones of each are recorded in src/series.tests.
 - The rails' lengths, and the numbers in the table above. The proofs take them from the code.
 - Reading the puppets' drawings, and the pictures of the quarrel and the embrace.
-- What each key does, and that the lamps take turns after a win.
+- What each key and option does, and that the lamps take turns after a win.
 - The number of puzzles in the question before quitting, which keys answer it, and that no other key ends the program.
-- The rest of what's drawn: which colors and glyphs the marks have, that each cell is drawn from its own two squares, the picked puppet's lighter shadow, the rails, and the words of the scores, the hints and the sidebar. Also that it all fits the window.
+- The rest of what's drawn: which colors and glyphs the marks have, that each cell is drawn from its own two squares, the picked puppet's lighter shadow, the rails and their bars, and the words of the scores, the hints and the sidebar. Also that it all fits the window.
