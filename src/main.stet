@@ -12,7 +12,7 @@ import ./view
 
 // Two Lamps, One Screen: hang shadow puppets so that two lamps cast two different scenes.
 data Options {
-  puzzle: Number?,  // start at this ordinary puzzle
+  puzzle: Number?,  // start at this ordinary puzzle, 1 by default
   hard: Number?,    // start at this hard puzzle
 } where puzzle is none or hard is none, "--puzzle and --hard can't be used together"
 
