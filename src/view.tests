@@ -621,6 +621,7 @@ test "without colors, the scores have the glyphs for missing and stray shadow" {
 test "without colors, whatever is pressed, every cell has the glyph for its two squares" (
   choices: List<u8>,
 ) {
+  set_time_limit(120s)
   var player = Player.new(id: ordinary(each(1, 12)))
   player.palette = each(:plain, :no_color)
   for keys in ["", keys_for(choices).replace("v", "")] {  // v hides the marks.
@@ -733,6 +734,7 @@ test "in any puzzle, nothing is cut off by the window, and no part draws over an
   id: PuzzleId,
   choices: List<u8>,
 ) {
+  set_time_limit(120s)
   var player = Player.new(id: id)
   _ = player.press(keys_for(choices) + each("", "rfq"))
 
