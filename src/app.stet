@@ -147,7 +147,7 @@ pub fn App.play(edit self, move: Move) {
 
   @notice = match @game.play(@picked, move) {
     :moved => none
-    :no_room => :no_room
+    :stayed => :no_room
     :already_won => :already_won
   }
 }

@@ -35,13 +35,13 @@ pub fn Game.is_under_way(self) -> Bool {
   @stage != @puzzle.start and not @is_won()
 }
 
-pub type Move = slide(Side) | stride(Side) | toward_screen | toward_lamps | flip
+pub type Move = slide(Side) | stride(Side) | toward_screen | toward_lamps | flip | jump(Pose)
 
 // How many slides make a stride.
 const stride_length = 5
 
 // By the rules, `move` leaves the puppet at `index` in the pose `to`. That's its own pose only if
-// it has no room to move.
+// it has no room to move, or jumps to where it is.
 pub spec fn leads_to(puppets: [Hung], index: Size, move: Move, to: Pose) -> Bool {
   from = puppets[index].pose
   fits(puppets, index, to) and match move {
@@ -50,6 +50,7 @@ pub spec fn leads_to(puppets: [Hung], index: Size, move: Move, to: Pose) -> Bool
     :toward_screen => crosses_to(puppets, index, -1, to)
     :toward_lamps => crosses_to(puppets, index, 1, to)
     :flip => to == Pose { ..from, is_flipped: not from.is_flipped }
+    :jump(goal) => to == if fits(puppets, index, goal) { goal } else { from }
   }
 }
 
@@ -114,7 +115,7 @@ spec fn is_past(step: Int, from: Rail, to: Rail) -> Bool {
   if step > 0 { Int(to) > Int(from) } else { Int(to) < Int(from) }
 }
 
-pub type Outcome = moved | no_room | already_won
+pub type Outcome = moved | stayed | already_won
 
 // Moves the puppet at `index`. A game that's won stays won, so a key that's held down can't carry a
 // puppet past the answer.
@@ -130,7 +131,7 @@ pub fn Game.play(edit self, index: Size, move: Move) -> Outcome {
 
   if @is_won() { return :already_won }
   var next = @stage
-  if not apply(edit next, index, move) { return :no_room }
+  if not apply(edit next, index, move) { return :stayed }
   @past.push(Frozen.of(replace(edit @stage, next)))
   :moved
 }
@@ -171,6 +172,7 @@ fn apply(edit stage: Stage, index: Size, move: Move) -> Bool {
       stage.flip(index)
       true
     }
+    :jump(goal) => goal != stage.puppets[index].pose and stage.rehang(index, goal)
   }
 }
 
