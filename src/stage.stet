@@ -17,6 +17,10 @@ pub data Hung { puppet: Frozen<Puppet>, pose: Pose }
 
 pub fn Hung.right(self) -> Int { @pose.left + @puppet.width }
 
+fn Hung.overlaps(self, other: Hung) -> Bool {
+  @pose.rail == other.pose.rail and other.pose.left < @right() and @pose.left < other.right()
+}
+
 pub type Stage { pub readonly puppets: List<Hung> }
   claim every hung in @puppets { is_on_rail(hung) }
   claim every i in 0..@puppets.size {
@@ -42,10 +46,7 @@ fn Stage.has_room(self, index: Size, hung: Hung) -> Bool {
       and every i in 0..@puppets.size { i == index or are_apart(hung, @puppets[i]) })
 
   for i, other in @puppets {
-    is_beside = i != index and other.pose.rail == hung.pose.rail
-    if is_beside and other.pose.left < hung.right() and hung.pose.left < other.right() {
-      return false
-    }
+    if i != index and hung.overlaps(other) { return false }
   }
 
   hung.right() <= hung.pose.rail.length
@@ -79,6 +80,19 @@ fn Stage.can_take(self, index: Size, pose: Pose) -> Bool {
   claim result == fits(@puppets, index, pose)
 
   @has_room(index, Hung { puppet: @puppets[index].puppet, pose })
+}
+
+// The other puppets that the one at `index` would overlap in this pose.
+pub fn Stage.in_the_way(self, index: Size, pose: Pose) -> List<Size> {
+  require index < @puppets.size
+
+  moved = Hung { puppet: @puppets[index].puppet, pose }
+  var found = List<Size>()
+  for i, other in @puppets {
+    if i != index and moved.overlaps(other) { found.push(i) }
+  }
+
+  found
 }
 
 // Puts a puppet straight into a pose, or returns false if there's no room for it there.

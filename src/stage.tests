@@ -52,6 +52,14 @@ test "a rail with no gap that's wide enough refuses it" {
   expect stage.puppets[0].pose == Pose { rail: :far, left: 22 }
 }
 
+test "the puppets in the way are those that it would overlap, and not those that it would touch" {
+  stage = stage_of([bar(4, :far, 0), bar(3, :far, 5), bar(3, :far, 10), bar(20, :near, 0)])
+  cases: List<(Spot, List<Size>)> = [(1, []), (2, [1]), (6, [1]), (7, [1, 2]), (8, [2]), (13, [])]
+  for (left, others) in cases {
+    expect stage.in_the_way(0, Pose { rail: :far, left }) == others
+  }
+}
+
 type Step = slide(Side) | move_to(Rail) | flip
 
 test "no stretch of rail ever holds two puppets" (steps: List<(u8, Step)>) {
