@@ -8,7 +8,14 @@ import ./series { Number, PuzzleId }
 import ./stage { Hung, Rail, moves_only }
 
 // An answer to the last key, which is shown until the next.
-pub type Notice = no_room | already_won | nothing_to_undo | hint(Rail, hidden_by: Lamp?)
+pub type Notice =
+  | no_room
+  | already_won
+  | nothing_to_undo
+  | hint(Rail, hidden_by: Lamp?)
+  | hung
+  | already_in_place
+  | place_taken(others: List<Size>)
 
 // What the screen shows of the shadow and its target.
 pub table Look | caption: Str {
@@ -46,7 +53,9 @@ pub type App {
   claim every method except [switch_series, open] { @other_number == old @other_number }
   // Picking, looking, a hint and the question before quitting move nothing, and lose nothing that
   // could be undone.
-  claim every method except [turn, switch_series, open, play, undo, restart] { @game == old @game }
+  claim every method except [turn, switch_series, open, play, hang_as_in_answer, undo, restart] {
+    @game == old @game
+  }
 
 // The player's attempt at a puzzle, or none if it hasn't been opened.
 spec fn App.game_at(self, id: PuzzleId) -> Game? {
@@ -148,6 +157,18 @@ pub fn App.play(edit self, move: Move) {
   @notice = match @game.play(@picked, move) {
     :moved => none
     :stayed => :no_room
+    :already_won => :already_won
+  }
+}
+
+// It's refused if other puppets are in the way, since a move changes only the one that's picked.
+pub fn App.hang_as_in_answer(edit self) {
+  place = @game.puzzle.place_of(@picked)
+  @notice = match @game.play(@picked, :jump(place)) {
+    :moved if @game.is_won() => none  // A notice would hide the Bravo.
+    :moved => :hung
+    :stayed if @game.stage.puppets[@picked].pose == place => :already_in_place
+    :stayed => :place_taken(@game.stage.in_the_way(@picked, place))
     :already_won => :already_won
   }
 }

@@ -1,15 +1,15 @@
 // A pair of targets, and how an arrangement is judged against them.
 import ./light { Lamp, hides, is_dark, screen_height, screen_width }
-import ./stage { Rail, Stage }
+import ./stage { Pose, Rail, Stage }
 
-// The targets are the shadows of `answer`, which the player never sees.
+// The targets are the shadows of `answer`, which is hidden from the player.
 pub type Puzzle { pub readonly start: Stage, answer: Stage }
   // It can be won with the puppets that it gives out, and isn't won already.
   claim has_same_puppets(@start, @answer)
   claim not casts_same_shadows(@start, @answer)
   claim not @start.puppets.is_empty()
 
-// Claims may look at the answer, though the game can't.
+// Claims may look at the whole answer, though the game can only ask about one puppet at a time.
 pub spec fn Puzzle.hidden(self) -> Stage { @answer }
 
 pub spec fn has_same_puppets(a: Stage, b: Stage) -> Bool {
@@ -84,6 +84,13 @@ pub fn Puzzle.hint(self, index: Size) -> Rail {
   proved require index < @start.puppets.size
 
   @answer.puppets[index].pose.rail
+}
+
+// How a puppet hangs in the hidden arrangement.
+pub fn Puzzle.place_of(self, index: Size) -> Pose {
+  proved require index < @start.puppets.size
+
+  @answer.puppets[index].pose
 }
 
 // The lamp that hides a puppet in the hidden arrangement, if one does.

@@ -5,6 +5,7 @@ import ./app { App, Notice }
 import ./cotton
 import ./light { screen_width }
 import ./series { PuzzleId }
+import ./stage { Hung }
 
 const left = screen_width + 1
 const width = 19
@@ -15,7 +16,7 @@ const keys: List<Text> = [
   "←→ slide  , . by 5",
   "↑↓ rail   f flip",
   "Tab pick  s series",
-  "Space other lamp",
+  "Space lamp  a hang",
   "u undo    r restart",
   "v view    h hint",
 ]
@@ -73,7 +74,8 @@ fn status(app: App) -> Run {
 
   name = app.picked_puppet().puppet.name
   if app.notice is some(notice) {
-    return Run { text: notice_text(notice, name), style: Style { color: :cyan } }
+    text = notice_text(notice, name, app.game.stage.puppets)
+    return Run { text, style: Style { color: :cyan } }
   }
 
   if app.game.is_won() {
@@ -101,7 +103,7 @@ pub fn question(app: App) -> Text {
   "{puzzles} under way will be lost. Press y to quit, or another key to stay."
 }
 
-fn notice_text(notice: Notice, name: Str) -> Text {
+fn notice_text(notice: Notice, name: Str, cast: [Hung]) -> Text {
   match notice {
     :no_room => "There's no room for the {name} that way."
     :already_won => "This one is won. Press n for the next puzzle, or r to play it again."
@@ -109,5 +111,25 @@ fn notice_text(notice: Notice, name: Str) -> Text {
     :hint(rail, none) => "Try the {name} on the {rail.name} rail."
     :hint(rail, some(lamp)) =>
       "Try the {name} on the {rail.name} rail. The {lamp.name} lamp hides it."
+    :hung => "Hung the {name} as in the answer."
+    :already_in_place => "The {name} is already in place."
+    :place_taken(others) => {
+      names = others.map(other => cast[other].puppet.name)
+      "To hang the {name}, first move the {listed(names)}."
+    }
   }
+}
+
+// Joins names, as in "cat, dog and fish".
+fn listed(names: [Text]) -> Text {
+  var text = ""
+  for index, name in names {
+    if index > 0 {
+      text.add(if index == names.size - 1 { " and " } else { ", " })
+    }
+
+    text.add(name)
+  }
+
+  text
 }

@@ -71,6 +71,7 @@ fn handle_keys(edit app: App) {
   if ui.is_pressed(:up) { app.play(:toward_screen) }
   if ui.is_pressed(:down) { app.play(:toward_lamps) }
   if ui.is_pressed(:char('f')) { app.play(:flip) }
+  if ui.is_pressed(:char('a')) { app.hang_as_in_answer() }
   if ui.is_pressed(:char('u')) { app.undo() }
   if ui.is_pressed(:char('r')) { app.restart() }
   if ui.is_pressed(:char('h')) { app.ask_for_hint() }

@@ -793,7 +793,7 @@ test "the sidebar lists the keys" {
     "←→ slide  , . by 5 ",
     "↑↓ rail   f flip   ",
     "Tab pick  s series ",
-    "Space other lamp   ",
+    "Space lamp  a hang ",
     "u undo    r restart",
     "v view    h hint   ",
     "n p puzzle  q quit ",
@@ -901,4 +901,111 @@ test "a tiny window shows as much of the question as fits, and takes its answer"
   expect all_words(player.press("q")) == shown and not player.session.has_quit()
   _ = player.press("y")
   expect player.session.has_quit()
+}
+
+fn scores(frame: Frame) -> Text { "{score(frame, :first)}, {score(frame, :second)}" }
+
+// How a rail begins, if it's bare for some columns and then has this bar.
+fn bar_after(bare: Size, bar: Str) -> Text { "─".repeat(bare) + bar }
+
+test "a hangs the picked puppet, another a changes nothing, and one u takes it back" {
+  var player = Player.new(id: ordinary(2))
+  at_first = player.press("")
+  hung = player.press("a")
+  expect rails(hung)[2].starts_with(bar_after(2, "[ 1  ]"))
+  expect status(hung) == "Hung the rabbit as in the answer."
+  expect scores(hung) == "70 missing 26 stray, 128 missing 56 stray"
+
+  again = player.press("a")
+  expect status(again) == "The rabbit is already in place." and rails(again) == rails(hung)
+  expect player.press("u").runs() == at_first.runs()
+  expect scores(at_first) == "239 missing 48 stray, 238 missing 59 stray"
+  _ = player.press("q")
+  expect player.session.has_quit()
+}
+
+test "a keeps the pick, the lamp and the view, and puts the puzzle under way" {
+  var player = Player.new(id: ordinary(2))
+  expect rails(player.press("3 va"))[1].starts_with(bar_after(7, "<3 dog >"))
+  expect player.app.picked == 2 and player.app.lamp == :second and player.app.look == :target
+  expect status(player.press("q")) == question_about("1 puzzle")
+}
+
+test "a can win, is then refused like any move, and can still be undone" {
+  var player = Player.new(id: ordinary(2))
+  expect status(player.press("a2a3a"))
+    == "Bravo! Both scenes are right. Press n for the next puzzle."
+  refused = player.press("a")
+  expect status(refused).starts_with("This one is won.")
+  expect player.press("f").runs() == refused.runs()
+
+  undone = player.press("u")
+  expect rails(undone)[0].contains("[3 dog ]")
+  expect scores(undone) == "41 missing 26 stray, 98 missing 26 stray"
+}
+
+test "a works in a hard puzzle, and doesn't lock the puppet" {
+  var player = Player.new(id: hard(1))
+  place = Pose { rail: :far, left: player.app.picked_puppet().pose.left - 2 }
+  for (key, is_flipped) in [("a", false), ("f", true), ("a", false), ("u", true)] {
+    _ = player.press(key)
+    expect player.app.picked_puppet().pose == Pose { ..place, is_flipped }
+  }
+
+  expect status(player.press("a2a3a4a")).starts_with("Bravo!")
+}
+
+test "a works in the quarrel, even where a puppet's place overlaps where it is now" {
+  var player = Player.new()
+  frame = player.press("2a3a")
+  expect rails(frame)[1].starts_with(bar_after(6, "[ 2 man  ]"))
+  expect rails(frame)[0].starts_with("[      5 tree      ]─[  3  ]")
+  expect scores(frame) == "335 missing 376 stray, 363 missing 357 stray"
+}
+
+test "a puppet that looks the same both ways is in place only with the answer's flip" {
+  var player = Player.new()
+  for (keys, bar) in [("4a", "[ 4 ]"), ("f", "< 4 >"), ("a", "[ 4 ]")] {
+    frame = player.press(keys)
+    expect rails(frame)[2].starts_with(bar_after(9, bar))
+    expect scores(frame) == "412 missing 376 stray, 502 missing 364 stray"
+    expect (status(frame) == "Hung the heart as in the answer.") == (keys != "f")
+  }
+}
+
+test "while the question is up, a only takes it away" {
+  var player = Player.new(id: ordinary(2))
+  flipped = player.press("f")
+  expect player.press("qa").runs() == flipped.runs() and rails(flipped)[0].contains("< 1  >")
+}
+
+test "a hangs nothing in a window that's too small" {
+  var player = Player.new((50, 10), ordinary(2))
+  _ = player.press("a")
+  player.session.resize((80, 24))
+  expect player.press("").text().contains("a hang") and player.app == App.new(ordinary(2))
+}
+
+test "a is refused while other puppets are in the way, and names them" {
+  var player = Player.new()
+  expect status(player.press("a")) == "To hang the woman, first move the bolt and tree."
+  expect player.app.game == App.new(ordinary(1)).game
+  expect status(player.press("3a")) == "To hang the bolt, first move the man."
+  expect status(player.press("2a3a1a")) == "To hang the woman, first move the tree."
+  expect status(player.press("5a")) == "To hang the tree, first move the woman."
+  expect status(player.press("5{down}1a")) == "Hung the woman as in the answer."
+  expect status(player.press("5a4a")).starts_with("Bravo!")
+}
+
+test "what a says stays until the next key, whatever that is" {
+  (keys, words) =
+    each(("a", "Hung the rabbit as in the answer."), ("aa", "The rabbit is already in place."))
+  for key in all_keys.filter(other => other != "a") + unused_keys + ["qx"] {
+    var player = Player.new(id: ordinary(2))
+    _ = player.press(keys)
+    player.session.advance(10s)
+    expect status(player.press("")) == words
+    after = status(player.press(key))
+    expect not after.contains("Hung") and not after.contains("in place")
+  }
 }
