@@ -5,9 +5,9 @@ import ./app { Look }
 import ./game { Move }
 import ./helpers { hard, ordinary }
 import ./light { Lamp }
-import ./puzzle { Mark }
+import ./puzzle { Mark, Puzzle }
 import ./series { PuzzleId, Series }
-import ./stage { Pose, Stage }
+import ./stage { Hung, Pose, Stage }
 
 const up = "\x1b[A"
 const down = "\x1b[B"
@@ -25,6 +25,7 @@ const all_keys: List<Text> = [
   ",",
   ".",
   "f",
+  "a",
   "\t",
   "\x1b[Z",
   "1",
@@ -247,7 +248,7 @@ test "each key makes its one move, and changes nothing else" {
 }
 
 // What a player expects of the keys, from README.md and NOTES.md. Where a move takes a puppet is
-// proved, so the model is told that.
+// proved, so the model is told that, except for a.
 type Model {
   id: PuzzleId,
   picked: Int = 0,
@@ -299,6 +300,10 @@ fn Model.press(edit self, key: Str, moved: Stage) {
     " " => @lamp = if @lamp is :first { :second } else { :first }
     "v" => @look = [Look.target, :shadow, :compared][Int(@look)]
     "h" | "y" => {}
+    "a" => {
+      after = after_hanging(series.puzzle_at(@id), trail[trail.size - 1], @picked)
+      if trail.last() != after { trail.push(after) }
+    }
     "u" => if trail.size > 1 { _ = trail.pop() }
     "r" => if trail.last() != trail[0] { trail.push(trail[0]) }
     "n" => @visit(PuzzleId { ..@id, number: @id.number + 1 })
@@ -309,6 +314,19 @@ fn Model.press(edit self, key: Str, moved: Stage) {
     }
     else => if trail.last() != moved { trail.push(moved) }
   }
+}
+
+// Hangs every puppet afresh, with one as in the answer. If they collide, or the puzzle was won,
+// nothing changes.
+fn after_hanging(puzzle: Puzzle, before: Stage, picked: Int) -> Stage {
+  if puzzle.is_solved_by(before) { return before }
+  var after = Stage.new()
+  for index, hung in puzzle.start.puppets {
+    pose = if index == picked { puzzle.place_of(index) } else { before.puppets[index].pose }
+    if not after.add(Hung { ..hung, pose }) { return before }
+  }
+
+  after
 }
 
 test "a long run of keys does what a plain model does" (seed: Int) {
@@ -694,7 +712,7 @@ test "a scene isn't called matched while it has just stray shadow, or just missi
 
 test "whatever is pressed, the score counts the squares that are marked" (choices: List<u8>) {
   var player = Player.new()
-  keys = [up, down, left, right, ",", ".", "f", "\t", " ", "u", "r", "h", "n", "p", "s"]
+  keys = [up, down, left, right, ",", ".", "f", "a", "\t", " ", "u", "r", "h", "n", "p", "s"]
   frame = player.press(choices.first_items(30).map(choice => keys[choice % keys.size]).join(""))
   marks = squares(frame).flat_map(line => line.map(color => mark_shown(color)))
   tally = player.app.game.puzzle.tally(player.app.game.stage, player.app.lamp)
@@ -1008,4 +1026,27 @@ test "what a says stays until the next key, whatever that is" {
     after = status(player.press(key))
     expect not after.contains("Hung") and not after.contains("in place")
   }
+}
+
+test "in any puzzle, a hangs each puppet on the rail that h names, or says what to move" (
+  id: PuzzleId,
+) {
+  set_time_limit(120s)
+  var player = Player.new(id: id)
+  for index in 0..player.app.game.stage.puppets.size {
+    before = copy player.app.game
+    words = status(player.press("{index + 1}a"))
+    hung = player.app.picked_puppet()
+    if words.starts_with("To hang the {hung.puppet.name}, first move the ") {
+      expect player.app.game == before
+    } else {
+      expect status(player.press("h")).contains("on the {hung.pose.rail.name} rail.")
+    }
+  }
+}
+
+test "in a puzzle that's won with another arrangement, a is refused too" {
+  var player = Player.new()
+  expect status(player.press("4f{story_solution}4a")).starts_with("This one is won.")
+  expect player.app.picked_puppet().pose.is_flipped
 }

@@ -36,6 +36,12 @@ fn main() {
   terminal.add(story_solution.bytes)
   wait_for(terminal, edit screen, "Bravo!")
 
+  terminal.add("na".bytes)
+  wait_for(terminal, edit screen, "Hung the rabbit")
+  terminal.add("2a3a".bytes)
+  wait_for(terminal, edit screen, "Bravo!")
+  terminal.add("rp".bytes)
+
   // Each of these generates a puzzle, and most have the largest cast.
   terminal.add("nf".repeat(40).bytes)
   wait_for(terminal, edit screen, "Puzzle 41")
