@@ -5,7 +5,7 @@ import ./generate { is_small_cast }
 import ./light { Lamp, is_hidden }
 import ./puzzle { Puzzle }
 import ./series { Number, PuzzleId }
-import ./stage { Hung, Rail, moves_only }
+import ./stage { Hung, Rail, fits, moves_only }
 
 // An answer to the last key, which is shown until the next.
 pub type Notice =
@@ -41,6 +41,10 @@ pub type App {
 }
   // The picked puppet always exists.
   claim @picked < @game.stage.puppets.size
+  // A puppet that's said to be hung, or in place, hangs exactly as in the answer.
+  claim if @notice is some(:hung | :already_in_place) {
+    @game.stage.puppets[@picked] == @game.puzzle.hidden().puppets[@picked]
+  }
   // No puzzle is counted twice.
   claim not @set_aside.has(@id)
   // These are what solver.stet needs, to win any generated puzzle.
@@ -130,6 +134,7 @@ pub fn App.pick(edit self, index: Size) {
   claim @picked == if index < @game.stage.puppets.size { index } else { old @picked }
   claim @game == old @game
 
+  @notice = none
   if index < @game.stage.puppets.size { @picked = index }
 }
 
@@ -163,6 +168,25 @@ pub fn App.play(edit self, move: Move) {
 
 // It's refused if other puppets are in the way, since a move changes only the one that's picked.
 pub fn App.hang_as_in_answer(edit self) {
+  spec before = old @game.stage.puppets
+  spec wanted = (old @game).puzzle.hidden().puppets[old @picked].pose
+  claim identical(self, App { ..old self, game: @game, notice: @notice })
+  claim moves_only(@picked, before, @game.stage.puppets)
+  claim is_undoable(old @game, @game)
+  claim if (old @game).is_won() {
+    @game == old @game and @notice == :already_won
+  } else if before[@picked].pose == wanted {
+    @game == old @game and @notice == :already_in_place
+  } else if fits(before, @picked, wanted) {
+    @game.stage.puppets[@picked].pose == wanted
+      and @notice == if @game.is_won() { none } else { some(Notice.hung) }
+  } else {
+    @game == old @game
+      and @notice is some(:place_taken(others))
+      and others == @game.stage.in_the_way(@picked, wanted)
+      and not others.is_empty()
+  }
+
   place = @game.puzzle.place_of(@picked)
   @notice = match @game.play(@picked, :jump(place)) {
     :moved if @game.is_won() => none  // A notice would hide the Bravo.
@@ -177,15 +201,16 @@ pub fn App.undo(edit self) {
   claim if (old @game).history().is_empty() {
     @game == old @game and @notice == :nothing_to_undo
   } else {
-    (old @game).history() == @game.history() + [Frozen.of(@game.stage)] and @notice == old @notice
+    (old @game).history() == @game.history() + [Frozen.of(@game.stage)] and @notice is none
   }
 
-  if not @game.undo() { @notice = :nothing_to_undo }
+  @notice = if @game.undo() { none } else { :nothing_to_undo }
 }
 
 pub fn App.restart(edit self) {
   claim @game.stage == @game.puzzle.start and is_undoable(old @game, @game)
 
+  @notice = none
   @game.restart()
 }
 

@@ -85,6 +85,10 @@ fn Stage.can_take(self, index: Size, pose: Pose) -> Bool {
 // The other puppets that the one at `index` would overlap in this pose.
 pub fn Stage.in_the_way(self, index: Size, pose: Pose) -> List<Size> {
   require index < @puppets.size
+  claim every i in result { i < @puppets.size }
+  claim every i in 0..@puppets.size {
+    result.has(i) == (i != index and not are_apart(Hung { ..@puppets[index], pose }, @puppets[i]))
+  }
 
   moved = Hung { puppet: @puppets[index].puppet, pose }
   var found = List<Size>()
