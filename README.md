@@ -39,6 +39,7 @@ Below the screen are the rails, seen from above, and the lamps. Each puppet is a
 | Space | Lights the other lamp |
 | v | Shows the target alone, your shadow alone, or both |
 | h | Names the picked puppet's rail in the hidden arrangement. In a hard puzzle, it also says which lamp hides it, if one does |
+| a | Hangs the picked puppet as it hangs in the hidden arrangement, as one move. If other puppets are in the way, it names them, and you have to move them first |
 | u, r | Undoes a move, or restarts the puzzle |
 | n, p | Turns to the next puzzle, or the one before, in this series |
 | s | Switches to the other series, where you last were in it |
@@ -53,6 +54,9 @@ The proofs begin after a key has been turned into an action, and stop before any
 - The picked puppet always exists. A move changes only that puppet, a refused move changes nothing, and no puppet is ever lost.
 - A slide goes to the next spot where the puppet fits, and a long one goes five such spots, or as many as there are. A change of rail goes to the first rail that way with room, at the spot that keeps the point midway between its two shadows closest. A flip mirrors the puppet in place.
 - A move is refused exactly when the puzzle is won, or there's no room that way.
+- Hanging a puppet with a gives it the hidden arrangement's rail, spot and flip, unless the puzzle is won or other puppets are in the way. Then nothing moves, and in the second case the notice lists exactly those puppets. The pick, the lamp and the view stay as they were.
+- Whenever there's a notice that the picked puppet has been hung, or is already in place, it hangs exactly as in the hidden arrangement.
+- One undo takes back whatever one a changed, and all that could be undone before still can be. An a that moves nothing leaves nothing new to undo.
 - Undo brings back the arrangement from before the last move or restart. A restart brings back the first one.
 - Picking, changing the lamp or the view, asking for a hint, turning to another puzzle and switching series lose no arrangement, and nothing that could be undone. Nothing that's done in one puzzle changes another, in either series.
 - Turning stays within a series. Switching opens the other one where you last were in it, or at its puzzle 1 the first time.
@@ -82,6 +86,6 @@ It's proved that no puzzle is given out without passing these checks.
 - That a number still gives the puzzle that it always has. Ordinary 1 to 40, hard 1 to 100 and two much later ones of each are recorded in src/series.tests.
 - The rails' lengths, and the numbers in the table above. The proofs take them from the code.
 - Reading the puppets' drawings, and the pictures of the quarrel and the embrace.
-- What each key and option does, and that the lamps take turns after a win.
+- What each key and option does, that a notice lasts until the next key, and that the lamps take turns after a win.
 - The number of puzzles in the question before quitting, which keys answer it, and that no other key ends the program.
-- The rest of what's drawn: which colors and glyphs the marks have, that each cell is drawn from its own two squares, the picked puppet's lighter shadow, the rails and their bars, and the words of the scores, the hints and the sidebar. Also that it all fits the window.
+- The rest of what's drawn: which colors and glyphs the marks have, that each cell is drawn from its own two squares, the picked puppet's lighter shadow, the rails and their bars, and the words of the scores, the hints, the notices and the sidebar. Also that it all fits the window.
