@@ -49,35 +49,47 @@ Below the screen are the rails, seen from above, and the lamps. Each puppet is a
 A puzzle is under way if it isn't won and its arrangement differs from its first one, even if you've turned to another. Nothing is saved, so q says how many you'd lose. Then y quits, another q leaves the question up, and any other key just takes it away.
 
 ## What's proved
-The proofs begin after a key has been turned into an action, and stop before anything is put on the screen.
+These rules are proved of the game's actions. Which key does which action, and what's then drawn or written on the screen, are only tested. A puzzle's *answer* is its hidden arrangement.
+
+Moving
 - Puppets on one rail never overlap, and none hangs past a rail's end.
-- The picked puppet always exists. A move changes only that puppet, a refused move changes nothing, and no puppet is ever lost.
-- A slide goes to the next spot where the puppet fits, and a long one goes five such spots, or as many as there are. A change of rail goes to the first rail that way with room, at the spot that keeps the point midway between its two shadows closest. A flip mirrors the puppet in place.
+- One puppet is always picked. A move changes only that puppet, a refused move changes nothing, and no puppet is ever lost.
+- A slide goes to the next spot where the puppet fits. A long slide goes five such spots, or as many as there are. A flip mirrors the puppet in place.
+- A change of rail goes to the first rail that way with room. There it takes the free spot that least moves the point midway between the puppet's two shadows.
 - A move is refused exactly when the puzzle is won, or there's no room that way.
-- Hanging a puppet with a gives it the hidden arrangement's rail, spot and flip, unless the puzzle is won or other puppets are in the way. Then nothing moves, and in the second case the notice lists exactly those puppets. The pick, the lamp and the view stay as they were.
-- Whenever there's a notice that the picked puppet has been hung, or is already in place, it hangs exactly as in the hidden arrangement.
-- One undo takes back whatever one a changed, and all that could be undone before still can be. An a that moves nothing leaves nothing new to undo.
-- Undo brings back the arrangement from before the last move or restart. A restart brings back the first one.
-- Picking, changing the lamp or the view, asking for a hint, turning to another puzzle and switching series lose no arrangement, and nothing that could be undone. Nothing that's done in one puzzle changes another, in either series.
-- Turning stays within a series. Switching opens the other one where you last were in it, or at its puzzle 1 the first time.
-- Trying to quit asks first exactly when some puzzle that's been opened is under way. Putting the question up and taking it away change no puzzle, and nothing that could be undone.
-- Each solid square of a puppet casts a block of its rail's size, shifted by its rail's amount, and nothing else is dark. Nearer the lamps, both numbers are larger.
-- The game is won exactly when both outlines match the targets on every square, which is exactly when no square is missing or stray.
-- Each lamp's counts are the numbers of its missing and stray squares. A scene counts as matched exactly when it has none, and both do exactly when the game is won.
-- With or without colors, two cells are given the same glyph and colors only if their upper squares have the same mark, and so do their lower ones.
-- The targets are the shadows of a legal arrangement, and a hint gives the picked puppet's rail in it. A hint names a lamp exactly when the puzzle is hard and a lamp hides that puppet there, and the lamp that it names does.
-- Every generated puzzle, ordinary or hard, can be won by picking and moving puppets, from its start or from any other position. The proof is a player that knows the answer, in src/solver.stet.
+
+Shadows and winning
+- Each solid square of a puppet casts a block of shadow, enlarged and shifted by its rail's numbers, and nothing else is dark. Nearer the lamps, both numbers are larger.
+- The targets are the shadows of the answer, which is a legal arrangement.
+- You win exactly when both outlines match their targets on every square, so that none is missing or stray.
+- Each lamp's counts are the numbers of its missing and stray squares. Its scene is matched exactly when both are zero, and you win exactly when both scenes are matched.
+- With or without colors, changing the mark of either square in a cell changes the cell's glyph or colors.
+- Every generated puzzle, ordinary or hard, can be won from any position by picking and moving puppets. The proof is a player that knows the answer, in src/solver.stet.
 - A generated puzzle has as many puppets as its number calls for, and its answer uses all three rails.
 
-The player in src/solver.stet is proved to finish without a panic. The other proofs are about calls that return, and the program as a whole isn't proved free of panics.
+Help
+- The key h gives the picked puppet's rail in the answer. In a hard puzzle, it also names a lamp that hides the puppet there, if one does. Otherwise it names no lamp.
+- The key a gives the picked puppet the answer's rail, spot and flip. It moves nothing if the puzzle is won. Nor does it if other puppets are in the way, and then it lists exactly those. It never changes the pick, the lamp or the view.
+- Whenever the game says that the picked puppet has been hung, or is already in place, it hangs exactly as in the answer.
+
+Keeping your work
+- Undo brings back the arrangement from before the last move or restart. A restart brings back the first one.
+- One undo takes back whatever the key a changed, and all that you could undo before, you still can. If it moved nothing, there's nothing new to undo.
+- You lose no arrangement, and nothing that you could undo, by picking, changing the lamp or the view, asking for a hint, turning to another puzzle or switching series. Nothing that you do in one puzzle changes another.
+- Turning stays within a series. Switching opens the other one where you last were in it, or at its puzzle 1 the first time.
+- Trying to quit asks first exactly when some puzzle is under way. Being asked and saying no changes no puzzle, and loses nothing that you could undo.
+
+The program isn't proved free of panics, which are internal errors that cut an action short. These rules hold for every action that finishes. The player in src/solver.stet is proved to finish without one.
 
 ## What's checked each time a puzzle is made
 It's proved that no puzzle is given out without passing these checks.
-- The answer has the player's puppets, and the puzzle doesn't start solved.
-- In a generated ordinary answer, every puppet shows by both lamps, and all but two at most are tangled with others. That this check measures shadows rightly is only tested, by measuring a sample of answers another way.
+- The answer has the same puppets as the start, and the puzzle doesn't start solved.
 - In a hard answer, each lamp hides a puppet: its whole shadow falls on the screen, and others shade every square of it.
 - Neither scene of a hard puzzle is enough. For each lamp, some legal arrangement of its puppets matches that target exactly and fails the other.
-- In a hard answer, every puppet casts two thirds of its shadow alone by one lamp. That this check measures shadows rightly is only tested, by measuring hard 1 to 100 and a sample of later ones another way.
+
+The generators are also proved to make the checks below. That these measure shadows rightly is only tested, by measuring hard 1 to 100 and a sample of other answers another way.
+- In a generated answer, every puppet casts at least two thirds of its shadow alone by one lamp.
+- In an ordinary one, it also casts at least a fifth alone by the other lamp. All the puppets but two at most have a third or more of their shadow merged with others' by some lamp.
 
 ## What's only tested
 - That the first puzzle can be won. A test plays it by its keys.
