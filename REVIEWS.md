@@ -18,3 +18,25 @@ All in the built program, on a terminal, except where it says otherwise.
 
 ### Seen, and harmless
 - A paste clears a's notice, though the ticket keeps it "until the next key".
+
+## 2027-01-07, at 84537ae (a second look, where the first didn't)
+No bug found.
+
+### What I tried
+All in the built program, on a terminal, except where it says otherwise.
+- Getting stuck in the quarrel, which the proof of winning from any position leaves out. In a Python model of the moves, the answer can be reached from each of the 840 ways to order its puppets on the rails.
+- All eight of the ticket's cases. Also a win that isn't the answer, with the heart flipped, and then a and u.
+- The picture, as tmux shows it. The two targets look like a quarrel and an embrace. Over 2,000 random keys and 80 resizes, I compared the screen with a full repaint 80 times, and it never differed.
+- Fast typing: 20 runs of 200 keys, sent one at a time, all at once, and cut at random bytes. Each run ended on the same screen all three ways.
+- About 40 sequences that other terminals send, such as rxvt's and kitty's keys, mouse and focus reports, and replies to queries. None was taken for another key. A paste of 6 MB, full of q, y, r and u, changed nothing.
+- The lamps' turns after a win, with a key held, a hint, an undo, another puzzle, the question, a small window and a stopped process. They came every two seconds, and only in a won puzzle.
+- Closing the terminal during play, the question and a win, with SIGHUP ignored and not. The program ended each time.
+- The longest texts. The question about 1,200 puzzles fits under a 19-digit hard title, and memory was then 8 MB. A refusal of a that names three puppets fits, and so does every other possible list of names, when wrapped in Python.
+- 7,100 puzzles in each series, around 2^31, 2^32, 2^53, each power of ten from 10^11 to 10^18, and random numbers up to 2^62. Each opened and showed its whole number, the slowest in 93 ms.
+
+### For the owner to decide
+- **Should q ask after a restart that could still be undone?** With `--puzzle 2`, `a 2 a r q` quits at once, though u would have brought back the two hung puppets. That's what rule 8 in NOTES.md says, since a restarted puzzle isn't under way. But r doesn't ask either, so a slip onto r and then q loses that puzzle's work with no warning.
+
+### Seen, and harmless
+- If a key's escape sequence stalls for 80 ms just after its start, as it might on a bad connection, the rest is read as plain keys. Shift-← then picks puppet 2. A stall of 30 ms does no harm.
+- If the terminal has stopped reading, SIGTERM takes about 12 seconds to end the program, though NOTES.md says "at once".
