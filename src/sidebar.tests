@@ -6,7 +6,7 @@ import ./story
 test "the story's refusals fit, even with all four others in the way" {
   cast = story.quarrel_and_embrace().start.puppets
   expect notice_text(:place_taken([0, 1, 2, 3]), "tree", cast)
-    == "To hang the tree, first move the woman, man, bolt and heart."
+    == "Move the woman, man, bolt and heart aside with ←→↑↓ to hang the tree."
   for picked, hung in cast {
     everyone: List<Size> = [0, 1, 2, 3, 4]
     text = notice_text(:place_taken(everyone.filter(i => i != picked)), hung.puppet.name, cast)

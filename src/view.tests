@@ -1006,13 +1006,28 @@ test "a hangs nothing in a window that's too small" {
 
 test "a is refused while other puppets are in the way, and names them" {
   var player = Player.new()
-  expect status(player.press("a")) == "To hang the woman, first move the bolt and tree."
+  expect status(player.press("a")) == "Move the bolt and tree aside with ←→↑↓ to hang the woman."
   expect player.app.game == App.new(ordinary(1)).game
-  expect status(player.press("3a")) == "To hang the bolt, first move the man."
-  expect status(player.press("2a3a1a")) == "To hang the woman, first move the tree."
-  expect status(player.press("5a")) == "To hang the tree, first move the woman."
+  expect status(player.press("3a")) == "Move the man aside with ←→↑↓ to hang the bolt."
+  expect status(player.press("2a3a1a")) == "Move the tree aside with ←→↑↓ to hang the woman."
+  expect status(player.press("5a")) == "Move the woman aside with ←→↑↓ to hang the tree."
   expect status(player.press("5{down}1a")) == "Hung the woman as in the answer."
   expect status(player.press("5a4a")).starts_with("Bravo!")
+}
+
+test "when two puppets are in each other's way, a says to use the arrows, and moves neither" {
+  var player = Player.new(id: hard(3))
+  expect status(player.press("a")) == "Move the palm aside with ←→↑↓ to hang the giraffe."
+  expect status(player.press("3a")) == "Move the giraffe aside with ←→↑↓ to hang the palm."
+  expect status(player.press("u")) == "There's nothing to undo."
+  _ = player.press("q")
+  expect player.session.has_quit()
+}
+
+test "once one of those two is moved aside, a hangs them both" {
+  var player = Player.new(id: hard(3))
+  expect status(player.press("3{down}1a")) == "Hung the giraffe as in the answer."
+  expect status(player.press("3a")) == "Hung the palm as in the answer."
 }
 
 test "what a says stays until the next key, whatever that is" {
