@@ -2,7 +2,7 @@
 import random
 import extra/tui { Color, Frame }
 import ./app { Look }
-import ./game { Move }
+import ./game { Game, Move }
 import ./helpers { hard, ordinary }
 import ./light { Lamp }
 import ./puzzle { Mark, Puzzle }
@@ -1052,12 +1052,88 @@ test "in any puzzle, a hangs each puppet on the rail that h names, or says what 
     before = copy player.app.game
     words = status(player.press("{index + 1}a"))
     hung = player.app.picked_puppet()
-    if words.starts_with("To hang the {hung.puppet.name}, first move the ") {
+    if words.ends_with(" aside with ←→↑↓ to hang the {hung.puppet.name}.") {
       expect player.app.game == before
     } else {
       expect status(player.press("h")).contains("on the {hung.pose.rail.name} rail.")
     }
   }
+}
+
+// The other puppets that hang over some square of this one's place in the answer.
+fn blockers(game: Game, index: Size) -> List<Size> {
+  place = game.puzzle.place_of(index)
+  var found = List<Size>()
+  for other, hung in game.stage.puppets {
+    if other == index or hung.pose.rail != place.rail { continue }
+    for x in place.left..place.left + game.stage.puppets[index].puppet.width {
+      if hung.pose.left <= x < hung.pose.left + hung.puppet.width { found.push_unique(other) }
+    }
+  }
+
+  found
+}
+
+// The words that the sidebar has from row `top` down to the keys, and then the rest of the screen.
+fn split_status(frame: Frame, top: Size) -> (Text, List<Text>) {
+  rest = List.filled_by(24, row => text_at(frame, row, 0, if top <= row < 14 { 61 } else { 80 }))
+  (copy sidebar_lines(frame)[top..].join(" ").trim(), rest)
+}
+
+// Picks a puppet that has others in its way, presses a, and checks the whole refusal.
+fn Player.expect_advice(edit self, index: Size) {
+  game = copy @app.game
+  cast = game.stage.puppets
+  names = match blockers(game, index).map(other => cast[other].puppet.name) {
+    [a] => "{a}"
+    [a, b] => "{a} and {b}"
+    [a, b, c] => "{a}, {b} and {c}"
+    [a, b, c, d] => "{a}, {b}, {c} and {d}"
+    else => panic("one to four puppets are in the way")
+  }
+
+  has_tall_title = @app.id.series is :hard and "{@app.id.number}".size >= 15
+  top = if has_tall_title { 10 } else { 9 }
+  (_, before) = split_status(@press("{index + 1}"), top)
+  (words, after) = split_status(@press("a"), top)
+  expect words == "Move the {names} aside with ←→↑↓ to hang the {cast[index].puppet.name}."
+  expect after == before and @app.game == game
+}
+
+test "in any position, a refusal names just those in the way and the arrows, and changes no more" (
+  id: PuzzleId,
+  seed: Int,
+) {
+  set_time_limit(120s)
+  var rng = random.new(seed)
+  var player = Player.new(id: [id, ordinary(1), hard(Int.max_value())][rng.below(3)])
+  player.palette = ColorSupport.all[rng.below(ColorSupport.all.size)]
+  keys = [up, down, left, right, ",", ".", "\t"]
+  for _ in 0..rng.below(30) { _ = player.press(keys[rng.below(keys.size)]) }
+  if player.app.game.is_won() { return }
+  for index in 0..player.app.game.stage.puppets.size {
+    if not blockers(player.app.game, index).is_empty() { player.expect_advice(index) }
+  }
+}
+
+test "doing as a says never goes in a circle, and wins any puzzle" (id: PuzzleId) {
+  set_time_limit(120s)
+  var player = Player.new(id: id)
+  arrows: List<Text> = [down, up] + List.filled(60, left) + List.filled(60, right)
+  for index in 0..player.app.game.stage.puppets.size {
+    if player.app.game.is_won() { break }
+    for other in blockers(player.app.game, index) {
+      player.expect_advice(index)
+      _ = player.press("{other + 1}")
+      for arrow in arrows {
+        if blockers(player.app.game, index).has(other) { _ = player.press(arrow) }
+      }
+    }
+
+    _ = player.press("{index + 1}a")
+  }
+
+  expect player.app.game.is_won()
 }
 
 test "in a puzzle that's won with another arrangement, a is refused too" {
