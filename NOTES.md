@@ -1,8 +1,5 @@
 # Notes
 
-## Open questions about the spec
-- What should a do when other puppets hang across the picked one's place in the answer? The ticket doesn't say, and it happens at once in the quarrel, where the tree and the bolt are across the woman's place. Hanging her anyway would break rule 1, and moving them aside would break rule 2. So a is refused, and the screen names the puppets that are in the way.
-
 ## Rules that must always hold
 1. Puppets on one rail never overlap, and none hangs past the end of its rail.
 2. A move changes only the puppet that I picked, and a move that's refused changes nothing.
@@ -17,6 +14,7 @@
 11. Nothing that I do in one puzzle changes another, in either series, and switching loses nothing.
 12. Whenever the screen says that a puppet has been hung, or is already in place, it hangs exactly as in the answer.
 13. One u takes back whatever one a changed, and all that I could undo before, I still can.
+14. When other puppets are in the way, a moves nothing, names exactly those, and tells me to move them aside with the arrows.
 
 ## Other rules
 - A puppet can't be raised or lowered. Each hangs at a fixed height.
@@ -31,6 +29,7 @@
 - a is one move, in any puzzle and as often as I like. It uses the arrangement that h speaks of, even where another would win too. It doesn't lock the puppet, or change the pick, the lamp or the view.
 - After a, the screen says by name that it has hung the puppet, until the next key. If the move wins, it shows Bravo instead.
 - If the puppet already hangs as in the answer, a says so, and leaves nothing new to undo. Its flip has to be the answer's, even if it looks the same both ways. In a won puzzle, a is refused like any move, wherever the puppet hangs.
+- Every refusal for puppets in the way names them in the sidebar's order, as in "Move the woman, man and bolt aside with ←→↑↓ to hang the tree." It's shown whole in 80 by 24, with or without colors and under a title of two lines, and pushes nothing else off the screen.
 - There are two series, ordinary and hard, each numbered from 1. In each, a number always gives the same puzzle.
 - Ordinary 2 and 3 have three puppets, 4 to 6 have four, 7 to 9 have five, and the rest have six. Hard 1 to 3 have four, 4 to 6 have five, and the rest have six, from the same props.
 - A puzzle's number is always shown in full. From 13 digits on, it takes the place of the word "Puzzle". The word "Hard" always stays, and from 15 digits on, the number goes on the line below it.

@@ -39,7 +39,7 @@ Below the screen are the rails, seen from above, and the lamps. Each puppet is a
 | Space | Lights the other lamp |
 | v | Shows the target alone, your shadow alone, or both |
 | h | Names the picked puppet's rail in the hidden arrangement. In a hard puzzle, it also says which lamp hides it, if one does |
-| a | Hangs the picked puppet as it hangs in the hidden arrangement, as one move. If other puppets are in the way, it names them, and you have to move them first |
+| a | Hangs the picked puppet as it hangs in the hidden arrangement, as one move. If other puppets are in the way, it moves nothing, and names them. Pick each of those and move it aside with the arrows, then try again |
 | u, r | Undoes a move, or restarts the puzzle |
 | n, p | Turns to the next puzzle, or the one before, in this series |
 | s | Switches to the other series, where you last were in it |

@@ -115,7 +115,7 @@ fn notice_text(notice: Notice, name: Str, cast: [Hung]) -> Text {
     :already_in_place => "The {name} is already in place."
     :place_taken(others) => {
       names = others.map(other => cast[other].puppet.name)
-      "To hang the {name}, first move the {listed(names)}."
+      "Move the {listed(names)} aside with ←→↑↓ to hang the {name}."
     }
   }
 }
