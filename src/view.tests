@@ -6,7 +6,7 @@ import ./game { Game, Move }
 import ./helpers { hard, ordinary }
 import ./light { Lamp }
 import ./puzzle { Mark, Puzzle }
-import ./series { PuzzleId, Series }
+import ./series { Number, PuzzleId, Series }
 import ./stage { Hung, Pose, Stage }
 
 const up = "\x1b[A"
@@ -876,10 +876,59 @@ test "whatever the key and the window, one key never quits while a puzzle is und
   expect not player.session.has_quit()  // Ctrl-C is up to `ui.run`, which main.tests covers.
 }
 
+// What a terminal sends for a paste.
+fn paste(text: Str) -> Text { "\x1b[200~{text}\x1b[201~" }
+
 test "a paste doesn't answer the question" {
-  var player = Player.new()
-  expect status(player.press("fq\x1b[200~y\x1b[201~")) == question_about("1 puzzle")
+  var player = Player.new(id: ordinary(each(1, 2)))
+  expect status(player.press("fq" + paste("y"))) == question_about("1 puzzle")
   expect not player.session.has_quit()
+  _ = player.press("xrq")
+  expect player.session.has_quit()
+}
+
+// Each kind of notice: a puzzle's number, the keys that bring it up there, and its words.
+const notices: List<(Number, Text, Text)> = [
+  (1, "a", "Move the bolt and tree aside with ←→↑↓ to hang the woman."),
+  (2, "a", "Hung the rabbit as in the answer."),
+  (2, "aa", "The rabbit is already in place."),
+  (2, "h", "Try the rabbit on the near rail."),
+  (2, "u", "There's nothing to undo."),
+  (2, up, "There's no room for the rabbit that way."),
+  (2, "a2a3aa", "This one is won. Press n for the next puzzle, or r to play it again."),
+]
+
+test "a paste leaves every notice up, with or without colors" {
+  (number, keys, words) = each(notices)
+  var player = Player.new(id: ordinary(number))
+  player.palette = each(:ansi256, :no_color)
+  before = player.press(keys)
+  for text in ["hello", "uqy", ""] {
+    after = player.press(paste(text))
+    expect status(after) == words
+    expect after.runs() == before.runs()
+  }
+}
+
+test "after a paste, a key that does nothing else still takes a notice away" {
+  (number, keys, _) = each(notices)
+  var player = Player.new(id: ordinary(number))
+  _ = player.press(keys + paste("uqy"))
+  game = copy player.app.game
+  words = status(player.press(each(unused_keys)))
+  expect words.starts_with(if game.is_won() { "Bravo!" } else { "Cover" })
+  expect player.app.game == game
+}
+
+test "a won puzzle's notice outlasts a paste while the lamps take turns" {
+  var player = Player.new(id: ordinary(2))
+  _ = player.press("a2a3aa" + paste("hello"))
+  for lamp in [Lamp.first, :second, :second, :first, :first] {
+    player.session.advance(1s)
+    expect status(player.press("")).starts_with("This one is won.") and player.app.lamp == lamp
+  }
+
+  expect status(player.press("x")).starts_with("Bravo!")
 }
 
 test "the question stays while a won puzzle's lamps take turns" {
