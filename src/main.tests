@@ -46,6 +46,15 @@ test "Ctrl-C ends the program while it's asking" {
   expect main() == 130 and Stdout.out.contains("2 puzzles under way")
 }
 
+test "a pasted Ctrl-C doesn't end the program, and r and then q quits without asking" {
+  run_as_written()
+  Env.arguments = ["--puzzle", "2"]
+  Stdin.after(1s, "f\x1b[200~\x03\x1b[201~")
+  Stdin.after(2s, "q\x1b[200~\x03y\x1b[201~")
+  Stdin.after(3s, "xrq")
+  expect main() == 0 and Stdout.out.contains("1 puzzle under way")
+}
+
 test "a signal ends the program with a puzzle under way, whether or not it's asking" {
   run_as_written()
   Stdin.after(1s, each("f", "fq"))

@@ -421,14 +421,7 @@ test "there's no puzzle before the first, or after the last number" {
 }
 
 // The words in the sidebar's five lines of status, joined again.
-fn status(frame: Frame) -> Text {
-  var words = List<Text>()
-  for line in frame.text().lines()[9..14] {
-    for word in line.replace("▀", " ").words() { words.push(word) }
-  }
-
-  words.join(" ")
-}
+fn status(frame: Frame) -> Text { sidebar_lines(frame)[9..].join(" ").trim() }
 
 test "the sidebar says how things stand" {
   (keys, words) = each(
@@ -929,6 +922,35 @@ test "a won puzzle's notice outlasts a paste while the lamps take turns" {
   }
 
   expect status(player.press("x")).starts_with("Bravo!")
+}
+
+test "whatever is pasted, and whenever, the game goes on just as it does without" (
+  id: PuzzleId,
+  text: Text,
+  seed: Int,
+) {
+  set_time_limit(120s)
+  var rng = random.new(seed)
+  (number, opening, _) = notices[rng.below(notices.size)]
+  start = [id, ordinary(number)][rng.below(2)]
+  var careful = Player.new(id: start), clumsy = Player.new(id: start)
+  keys = all_keys + ["q", "y", "x"]
+  for step in 0..15 {
+    typed = if step == 0 { opening } else { keys[rng.below(keys.size)] }
+    size = if step > 0 and rng.below(6) == 0 { (60, 20) } else { (80, 24) }
+    wait = Duration.from_ms(rng.below(2000))
+    careful.session.resize(size)
+    careful.session.advance(wait)
+    expected = careful.press(typed)
+
+    clumsy.session.resize(size)
+    clumsy.session.advance(wait)
+    clumsy.session.send_keys(typed)
+    clumsy.session.send_event(:paste(text))
+    expect clumsy.press(paste(keys[rng.below(keys.size)])).runs() == expected.runs()
+    expect clumsy.app == careful.app and clumsy.session.has_quit() == careful.session.has_quit()
+    if careful.session.has_quit() { break }
+  }
 }
 
 test "the question stays while a won puzzle's lamps take turns" {
