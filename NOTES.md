@@ -15,6 +15,7 @@
 12. Whenever the screen says that a puppet has been hung, or is already in place, it hangs exactly as in the answer.
 13. One u takes back whatever one a changed, and all that I could undo before, I still can.
 14. When other puppets are in the way, a moves nothing, names exactly those, and tells me to move them aside with the arrows.
+15. A paste changes nothing, in any puzzle or on the screen.
 
 ## Other rules
 - A puppet can't be raised or lowered. Each hangs at a fixed height.
@@ -30,6 +31,7 @@
 - After a, the screen says by name that it has hung the puppet, until the next key. If the move wins, it shows Bravo instead.
 - If the puppet already hangs as in the answer, a says so, and leaves nothing new to undo. Its flip has to be the answer's, even if it looks the same both ways. In a won puzzle, a is refused like any move, wherever the puppet hangs.
 - Every refusal for puppets in the way names them in the sidebar's order, as in "Move the woman, man and bolt aside with ←→↑↓ to hang the tree." It's shown whole in 80 by 24, with or without colors and under a title of two lines, and pushes nothing else off the screen.
+- A hint, a refusal or any other notice stays until the next key, even one that does nothing else. It outlasts a paste, and a won puzzle's lamps taking turns.
 - There are two series, ordinary and hard, each numbered from 1. In each, a number always gives the same puzzle.
 - Ordinary 2 and 3 have three puppets, 4 to 6 have four, 7 to 9 have five, and the rest have six. Hard 1 to 3 have four, 4 to 6 have five, and the rest have six, from the same props.
 - A puzzle's number is always shown in full. From 13 digits on, it takes the place of the word "Puzzle". The word "Hard" always stays, and from 15 digits on, the number goes on the line below it.

@@ -48,6 +48,8 @@ Below the screen are the rails, seen from above, and the lamps. Each puppet is a
 
 A puzzle is under way if it isn't won and its arrangement differs from its first one, even if you've turned to another. Nothing is saved, so q says how many you'd lose. Then y quits, another q leaves the question up, and any other key just takes it away.
 
+A hint or a refusal stays until the next key. A paste isn't a key, and changes nothing, so long as the terminal marks it as a paste.
+
 ## What's proved
 These rules are proved of the game's actions. Which key does which action, and what's then drawn or written on the screen, are only tested. A puzzle's *answer* is its hidden arrangement.
 
@@ -99,5 +101,7 @@ The generators are also proved to make the checks below. That these measure shad
 - The rails' lengths, and the numbers in the table above. The proofs take them from the code.
 - Reading the puppets' drawings, and the pictures of the quarrel and the embrace.
 - What each key and option does, that a notice lasts until the next key, and that the lamps take turns after a win.
+- That a paste changes nothing.
+- That a's refusal shows the names of the puppets in the way, whole and in order, and says to use the arrows. Also that doing as it says wins the puzzle.
 - The number of puzzles in the question before quitting, which keys answer it, and that no other key ends the program.
 - The rest of what's drawn: which colors and glyphs the marks have, that each cell is drawn from its own two squares, the picked puppet's lighter shadow, the rails and their bars, and the words of the scores, the hints, the notices and the sidebar. Also that it all fits the window.

@@ -59,8 +59,8 @@ fn handle_answer(edit app: App) {
 }
 
 fn handle_keys(edit app: App) {
-  ui.intercept_keys(_ => {
-    app.dismiss_notice()
+  ui.intercept_keys(event => {
+    if event is :key(_, _) { app.dismiss_notice() }  // Pastes come here too.
     false
   })
 
