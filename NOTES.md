@@ -49,5 +49,5 @@
 - q quits at once if no puzzle is under way. Otherwise it asks, saying how many are, that they'll be lost, and that y quits.
 - A flip changes the arrangement even if the puppet looks the same both ways, so it puts a puzzle under way.
 - While the question is up, y quits with status 0, and q leaves it up. Any other key but Ctrl-C takes it away and does nothing else. Only a key answers it: it outlasts a resize, a paste, and a won puzzle's lamps taking turns.
-- Ctrl-C and signals end the program at once, even while it's asking.
+- Ctrl-C and signals end the program at once, even while it's asking. But if the terminal has stopped reading, a signal takes about 12 seconds.
 - In a window that's too small, the keys do nothing but quit, ask and answer. It shows as much of the question as fits.

@@ -48,7 +48,11 @@ Below the screen are the rails, seen from above, and the lamps. Each puppet is a
 
 A puzzle is under way if it isn't won and its arrangement differs from its first one, even if you've turned to another. Nothing is saved, so q says how many you'd lose. Then y quits, another q leaves the question up, and any other key just takes it away.
 
+A restarted puzzle isn't under way, though u could still bring its work back. So r and then q quits at once, if no other puzzle is under way.
+
 A hint or a refusal stays until the next key. A paste isn't a key, and changes nothing, so long as the terminal marks it as a paste.
+
+Keys such as the arrows arrive as escape sequences. If one stalls just after its start for more than about 50 ms, as for 80 ms on a bad connection, the rest is read as plain keys, since that can't be told from typing. Shift-← then picks puppet 2, for instance. If a paste's mark stalls like that, its start counts as a key, but the pasted text is still ignored.
 
 ## What's proved
 These rules are proved of the game's actions. Which key does which action, and what's then drawn or written on the screen, are only tested. A puzzle's *answer* is its hidden arrangement.
