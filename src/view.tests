@@ -530,6 +530,7 @@ test "under a title of two lines, the rest of the sidebar is whole" {
   (keys, words) = each(
     ("n", "lighter = picked Cover the missing shadow, with none astray, by both lamps at once."),
     ("u", "lighter = picked There's nothing to undo."),
+    ("5a", "lighter = picked Move the boat aside with ←→↑↓ to hang the rabbit."),
     ("fq", question_about("1 puzzle")),
   )
   var player = Player.new(id: hard(Int.max_value()))
@@ -798,8 +799,9 @@ test "a flip changes the ends of that puppet's bar and no other, with or without
 }
 
 test "the sidebar lists the keys" {
-  var player = Player.new(id: ordinary(12))
-  frame = player.press("")
+  (id, keys) = each((ordinary(12), ""), (hard(Int.max_value()), "5a"))
+  var player = Player.new(id: id)
+  frame = player.press(keys)
   expect [14, 15, 16, 17, 18, 19, 23].map(row => text_at(frame, row, 61, 19)) == [
     "←→ slide  , . by 5 ",
     "↑↓ rail   f flip   ",
