@@ -8,88 +8,12 @@ import ./light { Lamp }
 import ./puzzle { Mark, Puzzle }
 import ./series { Number, PuzzleId, Series }
 import ./stage { Hung, Pose, Stage }
-
-const up = "\x1b[A"
-const down = "\x1b[B"
-const right = "\x1b[C"
-const left = "\x1b[D"
-
-// Every key but q and y.
-const all_keys: List<Text> = [
-  up,
-  down,
-  left,
-  right,
-  "\x1b[1;2D",
-  "\x1b[1;2C",
-  ",",
-  ".",
-  "f",
-  "a",
-  "\t",
-  "\x1b[Z",
-  "1",
-  "2",
-  "3",
-  "4",
-  "5",
-  "6",
-  " ",
-  "v",
-  "h",
-  "u",
-  "r",
-  "n",
-  "p",
-  "s",
-]
-
-type Player { app: App, session: ui.Session, palette: ColorSupport = :ansi256 }
-
-fn Player.new(size: (Int, Int) = (80, 24), id: PuzzleId = ordinary(1)) -> Player {
-  var player = Player { app: App.new(id), session: ui.Session.new(size) }
-  _ = player.press("")
-  player
+import ./play/player {
+  Player, all_keys, down, keys_for, left, paste, right, story_solution, unused_keys, up,
 }
-
-fn Player.press(edit self, keys: Str) -> Frame {
-  @session.send_keys(keys)
-  @session.render((edit provider) => with ui.View = edit provider { show(edit @app, @palette) })
-}
-
-// Turns a test's generated choices into a short run of the game's keys.
-fn keys_for(choices: [u8]) -> Text {
-  choices.first_items(30).map(choice => all_keys[choice % all_keys.size]).join("")
-}
-
-// The colors of the cotton's squares as a player sees them, by rows from the top.
-fn squares(frame: Frame) -> List<List<Color>> {
-  var lines = List<List<Color>>()
-  for runs in frame.runs()[..20] {
-    var upper = List<Color>(), lower = List<Color>()
-    for run in runs {
-      for char in run.text.chars {
-        upper.push(if char == '▀' { run.style.color } else { run.style.background })
-        lower.push(run.style.background)
-      }
-    }
-
-    lines.append([copy upper[..60], copy lower[..60]])
-  }
-
-  lines
-}
-
-table mark_shown(color: Color) -> Mark? {
-  :numbered(223) or :numbered(224) => :light
-  :numbered(233) or :numbered(240) => :shadow
-  :numbered(33)                    => :missing
-  :numbered(124) or :numbered(202) => :stray
-  :white                           => :light
-  :black or :numbered(8)           => :shadow
-  :blue                            => :missing
-  :red or :magenta                 => :stray
-  else                             => none
+import ./play/screen {
+  all_words, bar_after, is_lighter, mark_shown, question_about, rails, score, scores, sidebar_lines,
+  split_status, squares, status, text_at,
 }
 
 test "every square is drawn in the color of its mark, by either lamp" {
@@ -103,10 +27,6 @@ test "every square is drawn in the color of its mark, by either lamp" {
       expect mark_shown(color) == game.puzzle.mark(game.stage, lamp, x, 39 - row)
     }
   }
-}
-
-fn is_lighter(color: Color) -> Bool {
-  color is :numbered(240) | :numbered(202) | :numbered(8) | :magenta
 }
 
 test "the lighter squares are the picked puppet's shadow, by the lamp that's lit" {
@@ -168,9 +88,6 @@ test "a window that's too small says so, and takes no moves that can't be seen" 
   _ = player.press("q")
   expect player.session.has_quit()
 }
-
-// The keys that solve the first puzzle. The woman waits on the middle rail while the tree goes by.
-const story_solution = "4{down}{left}1f{down}2f{down}5{right}..3f{right}1{up}2{right.repeat(4)}"
 
 test "the rails, the lamps and both scores are below the screen" {
   var player = Player.new()
@@ -420,9 +337,6 @@ test "there's no puzzle before the first, or after the last number" {
   expect player.app.id == id
 }
 
-// The words in the sidebar's five lines of status, joined again.
-fn status(frame: Frame) -> Text { sidebar_lines(frame)[9..].join(" ").trim() }
-
 test "the sidebar says how things stand" {
   (keys, words) = each(
     ("", "Cover the missing shadow, with none astray, by both lamps at once."),
@@ -461,11 +375,6 @@ test "a long puzzle number is shown in full" {
   number = each(999_999_999_999, 1_799_356_701_123, Int.max_value())
   var player = Player.new(id: ordinary(number))
   expect player.press("").text().lines()[0].trim_end().ends_with(" {number}")
-}
-
-// The sidebar's lines above the keys.
-fn sidebar_lines(frame: Frame) -> List<Text> {
-  List.filled_by(14, row => copy text_at(frame, row, 61, 19).trim())
 }
 
 test "the hard series has its own titles and casts, and n and p stay in it" {
@@ -680,17 +589,6 @@ test "without colors, the twelve pairs with a wrong square all look different" {
   expect Set.of(looks).size == 12
 }
 
-// The words in a lamp's corner, below its title.
-fn score(frame: Frame, lamp: Lamp) -> Text {
-  column = if lamp is :first { 0 } else { 46 }
-  var corner = ""
-  for line in frame.text().lines()[22..] {
-    for char in line.char_list()[column..column + 14] { corner.push_char(char) }
-  }
-
-  corner.words().list().join(" ")
-}
-
 test "a scene isn't called matched while it has just stray shadow, or just missing shadow" {
   // Only the bolt is out of place. It has 29 squares in 10 rows, and by the second lamp it belongs
   // inside the heart. From the near rail, its shadow falls above the screen.
@@ -761,12 +659,6 @@ test "in any puzzle, nothing is cut off by the window, and no part draws over an
   expect Set.of(cells).size == cells.size
 }
 
-// The text in some columns of one row.
-fn text_at(frame: Frame, row: Int, column: Int, width: Int) -> Text {
-  line = frame.text().lines()[row].pad_end(80)
-  line.char_list()[column..column + width].map(char => "{char}").join("")
-}
-
 test "whatever is pressed, every puppet is listed, and is drawn where it hangs" (
   choices: List<u8>,
 ) {
@@ -782,11 +674,6 @@ test "whatever is pressed, every puppet is listed, and is drawn where it hangs" 
     (start, end) = if hung.pose.is_flipped { ("<", ">") } else { ("[", "]") }
     expect batten.starts_with(start) and batten.contains("{index + 1}") and batten.ends_with(end)
   }
-}
-
-// The plan of the rails, without the scores beside it.
-fn rails(frame: Frame) -> List<Text> {
-  [text_at(frame, 20, 0, 60), text_at(frame, 21, 15, 30), text_at(frame, 22, 20, 20)]
 }
 
 test "a flip changes the ends of that puppet's bar and no other, with or without colors" {
@@ -813,10 +700,6 @@ test "the sidebar lists the keys" {
   ]
 }
 
-fn question_about(puzzles: Str) -> Text {
-  "{puzzles} under way will be lost. Press y to quit, or another key to stay."
-}
-
 test "q quits at once if no puzzle is under way" {
   keys = each("", "2 vhn", "ff", "fu", "fr", "fnpu", story_solution, "{story_solution}n")
   var player = Player.new()
@@ -840,11 +723,6 @@ test "q asks about the puzzles under way, another q leaves the question up, and 
   _ = player.press("y")
   expect player.session.has_quit()
 }
-
-// Y, x, Enter, Backspace, Esc, F5, Alt-y, Alt-q, Ctrl-Y and Ctrl-D.
-const unused_keys: List<Text> = [
-  "Y", "x", "\r", "\x7f", "\x1b", "\x1b[15~", "\x1by", "\x1bq", "\x19", "\x04",
-]
 
 test "any other key takes the question away, and does nothing else" {
   var player = Player.new()
@@ -870,9 +748,6 @@ test "whatever the key and the window, one key never quits while a puzzle is und
   _ = player.press("")
   expect not player.session.has_quit()  // Ctrl-C is up to `ui.run`, which main.tests covers.
 }
-
-// What a terminal sends for a paste.
-fn paste(text: Str) -> Text { "\x1b[200~{text}\x1b[201~" }
 
 test "a paste doesn't answer the question" {
   var player = Player.new(id: ordinary(each(1, 2)))
@@ -964,8 +839,6 @@ test "the question stays while a won puzzle's lamps take turns" {
   }
 }
 
-fn all_words(frame: Frame) -> Text { frame.text().words().list().join(" ") }
-
 test "a window that's too small asks too, and resizing doesn't answer" {
   var player = Player.new()
   _ = player.press("f")
@@ -993,11 +866,6 @@ test "a tiny window shows as much of the question as fits, and takes its answer"
   _ = player.press("y")
   expect player.session.has_quit()
 }
-
-fn scores(frame: Frame) -> Text { "{score(frame, :first)}, {score(frame, :second)}" }
-
-// How a rail begins, if it's bare for some columns and then has this bar.
-fn bar_after(bare: Size, bar: Str) -> Text { "─".repeat(bare) + bar }
 
 test "a hangs the picked puppet, another a changes nothing, and one u takes it back" {
   var player = Player.new(id: ordinary(2))
@@ -1145,12 +1013,6 @@ fn blockers(game: Game, index: Size) -> List<Size> {
   }
 
   found
-}
-
-// The words that the sidebar has from row `top` down to the keys, and then the rest of the screen.
-fn split_status(frame: Frame, top: Size) -> (Text, List<Text>) {
-  rest = List.filled_by(24, row => text_at(frame, row, 0, if top <= row < 14 { 61 } else { 80 }))
-  (copy sidebar_lines(frame)[top..].join(" ").trim(), rest)
 }
 
 // Picks a puppet that has others in its way, presses a, and checks the whole refusal.
