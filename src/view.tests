@@ -12,8 +12,8 @@ import ./play/player {
   Player, all_keys, down, keys_for, left, paste, right, story_solution, unused_keys, up,
 }
 import ./play/screen {
-  all_words, bar_after, is_lighter, mark_shown, question_about, rails, score, scores, sidebar_lines,
-  split_status, squares, status, text_at,
+  all_but_status, all_words, bar_after, is_lighter, mark_shown, question_about, rails, score,
+  scores, sidebar_lines, squares, status, text_at,
 }
 
 test "every square is drawn in the color of its mark, by either lamp" {
@@ -443,13 +443,14 @@ test "under a title of two lines, the rest of the sidebar is whole" {
     ("fq", question_about("1 puzzle")),
   )
   var player = Player.new(id: hard(Int.max_value()))
-  lines = sidebar_lines(player.press(keys))
+  frame = player.press(keys)
+  lines = sidebar_lines(frame)
   expect lines[..3] == ["Hard", "9223372036854775807", "shadow and target"]
   for index, hung in player.app.game.stage.puppets {
     expect lines[3 + index].trim_prefix("▸") == "{index + 1} {hung.puppet.name.pad_end(8)} far"
   }
 
-  expect lines[9..].join(" ").trim() == words
+  expect status(frame) == words
 }
 
 test "a shadow is only said to miss the screen by the lamp that pushes it off" {
@@ -604,8 +605,25 @@ test "a scene isn't called matched while it has just stray shadow, or just missi
 
 test "whatever is pressed, the score counts the squares that are marked" (choices: List<u8>) {
   var player = Player.new()
-  keys = [up, down, left, right, ",", ".", "f", "a", "\t", " ", "u", "r", "h", "n", "p", "s"]
-  frame = player.press(choices.first_items(30).map(choice => keys[choice % keys.size]).join(""))
+  keys: List<Text> = [
+    up,
+    down,
+    left,
+    right,
+    ",",
+    ".",
+    "f",
+    "a",
+    "\t",
+    " ",
+    "u",
+    "r",
+    "h",
+    "n",
+    "p",
+    "s",
+  ]
+  frame = player.press(keys_for(choices, keys))
   marks = squares(frame).flat_map(line => line.map(color => mark_shown(color)))
   tally = player.app.game.puzzle.tally(player.app.game.stage, player.app.lamp)
   expect tally.missing == marks.count(mark => mark == :missing)
@@ -1029,10 +1047,11 @@ fn Player.expect_advice(edit self, index: Size) {
 
   has_tall_title = @app.id.series is :hard and "{@app.id.number}".size >= 15
   top = if has_tall_title { 10 } else { 9 }
-  (_, before) = split_status(@press("{index + 1}"), top)
-  (words, after) = split_status(@press("a"), top)
-  expect words == "Move the {names} aside with ←→↑↓ to hang the {cast[index].puppet.name}."
-  expect after == before and @app.game == game
+  before = @press("{index + 1}")
+  after = @press("a")
+  expect status(after, top)
+    == "Move the {names} aside with ←→↑↓ to hang the {cast[index].puppet.name}."
+  expect all_but_status(after, top) == all_but_status(before, top) and @app.game == game
 }
 
 test "in any position, a refusal names just those in the way and the arrows, and changes no more" (

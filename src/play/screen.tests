@@ -57,11 +57,7 @@ pub fn bar_after(bare: Size, bar: Str) -> Text { "─".repeat(bare) + bar }
 // The words in a lamp's corner, below its title.
 pub fn score(frame: Frame, lamp: Lamp) -> Text {
   column = if lamp is :first { 0 } else { 46 }
-  var corner = ""
-  for line in frame.text().lines()[22..] {
-    for char in line.char_list()[column..column + 14] { corner.push_char(char) }
-  }
-
+  corner = text_at(frame, 22, column, 14) + text_at(frame, 23, column, 14)
   corner.words().list().join(" ")
 }
 
@@ -72,13 +68,13 @@ pub fn sidebar_lines(frame: Frame) -> List<Text> {
   List.filled_by(14, row => copy text_at(frame, row, 61, 19).trim())
 }
 
-// The words in the sidebar's five lines of status, joined again.
-pub fn status(frame: Frame) -> Text { sidebar_lines(frame)[9..].join(" ").trim() }
+// The words of the sidebar's status, joined again. They go from row `top` down to the keys, and
+// begin a row lower under a title of two lines.
+pub fn status(frame: Frame, top: Size = 9) -> Text { sidebar_lines(frame)[top..].join(" ").trim() }
 
-// The words that the sidebar has from row `top` down to the keys, and then the rest of the screen.
-pub fn split_status(frame: Frame, top: Size) -> (Text, List<Text>) {
-  rest = List.filled_by(24, row => text_at(frame, row, 0, if top <= row < 14 { 61 } else { 80 }))
-  (copy sidebar_lines(frame)[top..].join(" ").trim(), rest)
+// The rest of the screen, by rows.
+pub fn all_but_status(frame: Frame, top: Size) -> List<Text> {
+  List.filled_by(24, row => text_at(frame, row, 0, if top <= row < 14 { 61 } else { 80 }))
 }
 
 pub fn question_about(puzzles: Str) -> Text {
