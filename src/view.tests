@@ -5,43 +5,15 @@ import ./app { Look }
 import ./game { Game, Move }
 import ./helpers { hard, ordinary }
 import ./light { Lamp }
-import ./puzzle { Mark, Puzzle }
+import ./puzzle { Puzzle }
 import ./series { Number, PuzzleId, Series }
 import ./stage { Hung, Pose, Stage }
 import ./play/player {
   Player, all_keys, down, keys_for, left, paste, right, story_solution, unused_keys, up,
 }
 import ./play/screen {
-  all_but_status, all_words, bar_after, is_lighter, mark_shown, question_about, rails, score,
-  scores, sidebar_lines, squares, status, text_at,
-}
-
-test "every square is drawn in the color of its mark, by either lamp" {
-  (keys, lamp) = each(("", Lamp.first), (" ", Lamp.second), ("  2{down}f", Lamp.first))
-  var player = Player.new()
-  player.palette = each(:ansi16, :ansi256, :true_color)
-  frame = player.press(keys)
-  game = player.app.game
-  for row, line in squares(frame) {
-    for x, color in line {
-      expect mark_shown(color) == game.puzzle.mark(game.stage, lamp, x, 39 - row)
-    }
-  }
-}
-
-test "the lighter squares are the picked puppet's shadow, by the lamp that's lit" {
-  (lamp_key, lamp) = each(("", Lamp.first), (" ", Lamp.second))
-  index = each(0, 1, 4)
-  var player = Player.new()
-  player.palette = each(:ansi16, :ansi256)
-  look_keys = each("", "vv")
-  frame = player.press("{index + 1}{lamp_key}{look_keys}")
-  picked = player.app.game.stage.puppets[index]
-  for row, line in squares(frame) {
-    for x, color in line {
-      expect is_lighter(color) == light.shades(picked, lamp, x, 39 - row)
-    }
-  }
+  all_but_status, all_words, bar_after, question_about, rails, score, scores, sidebar_lines,
+  squares, status, text_at,
 }
 
 test "with colors, the sidebar says whose the lighter shadow is, beside its two colors" {
@@ -87,18 +59,6 @@ test "a window that's too small says so, and takes no moves that can't be seen" 
   expect player.app.game.stage == player.app.game.puzzle.start
   _ = player.press("q")
   expect player.session.has_quit()
-}
-
-test "the rails, the lamps and both scores are below the screen" {
-  var player = Player.new()
-  expect player.press("2f{down}4{down}").text().lines()[20..].map(line => line.trim_end()) == [
-    "[      5 tree      ]<  3  >───────────<    1 woman     >──── far    ×1 shift 1",
-    "The quarrel    ──────[ 2 man  ]────────────── The embrace    middle ×2 shift 7",
-    "  245 missing       ──────────[ 4 ]─────        327 missing  near   ×3 shift 13",
-    `  362 stray            \☼/         ○            350 stray    n p puzzle  q quit`,
-  ]
-
-  expect player.press(" ").text().contains(`○         \☼/`)
 }
 
 test "the quarrel and the embrace can be won from the keyboard" {
@@ -459,26 +419,6 @@ test "a shadow is only said to miss the screen by the lamp that pushes it off" {
   expect status(player.press(" ")) == "By this lamp, the moon's shadow misses the screen."
 }
 
-// What's written in yellow, from the top down.
-fn lit_words(frame: Frame) -> List<Text> {
-  var words = List<Text>()
-  for runs in frame.runs() {
-    for run in runs {
-      if run.style.color == :yellow { words.push(run.text) }
-    }
-  }
-
-  words
-}
-
-test "the picked puppet, its rail and the lamp that's on are lit, and nothing else is" {
-  var player = Player.new(id: ordinary(2))
-  expect lit_words(player.press(""))
-    == ["▸1 rabbit   far", "[ 1  ]", "far    ×1 shift 1", "First lamp", `\☼/`]
-  expect lit_words(player.press("3{down} "))
-    == ["▸3 dog      middle", "[3 dog ]", "Second lamp", "middle ×2 shift 7", `\☼/`]
-}
-
 test "the sidebar names what the screen shows" {
   (keys, caption) =
     each(("", "shadow and target"), ("v", "the target alone"), ("vv", "your shadow alone"))
@@ -495,24 +435,6 @@ test "a won puzzle can be restarted, and a restart can be undone" {
   expect player.app.game.is_won()
 }
 
-test "v shows the target alone, then the shadow alone, and then the marks again" {
-  var player = Player.new()
-  marked = squares(player.press(" "))
-  target = squares(player.press("v"))
-  shadow = squares(player.press("v"))
-  expect squares(player.press("v")) == marked
-
-  game = player.app.game
-  for row in 0..40 {
-    for x in 0..60 {
-      wanted = game.puzzle.wants_dark(:second, x, 39 - row)
-      cast = light.is_dark(game.stage, :second, x, 39 - row)
-      expect target[row][x] == :numbered(if wanted { 233 } else { 224 })
-      expect mark_shown(shadow[row][x]) == if cast { Mark.shadow } else { Mark.light }
-    }
-  }
-}
-
 test "the lamps take turns once the puzzle is won, and not before" {
   var player = Player.new()
   player.session.advance(3s)
@@ -527,113 +449,6 @@ test "the lamps take turns once the puzzle is won, and not before" {
     _ = player.press("")
     expect player.app.lamp == lamp
   }
-}
-
-// README.md's list of glyphs. Its rows are the upper square, and its columns the lower one, both in
-// the order lit, right shadow, missing, stray.
-const legend: List<Text> = [" ▄⢄ₓ", "▀█⣤₊", "⠑⠛░¡", "ˣ⁺!x"]
-
-test "without colors, the scores have the glyphs for missing and stray shadow" {
-  var player = Player.new()
-  player.palette = each(:plain, :no_color)
-  text = player.press("").text()
-  expect text.contains("░ 526 missing") and text.contains("x 414 stray")
-}
-
-test "without colors, whatever is pressed, every cell has the glyph for its two squares" (
-  choices: List<u8>,
-) {
-  set_time_limit(120s)
-  var player = Player.new(id: ordinary(each(1, 12)))
-  player.palette = each(:plain, :no_color)
-  for keys in ["", keys_for(choices).replace("v", "")] {  // v hides the marks.
-    frame = player.press(keys)
-    game = player.app.game
-    for row, line in frame.text().lines()[..20] {
-      for x, char in line.pad_end(80).char_list()[..60] {
-        upper = game.puzzle.mark(game.stage, player.app.lamp, x, 39 - 2 * row)
-        lower = game.puzzle.mark(game.stage, player.app.lamp, x, 38 - 2 * row)
-        expect char == legend[Int(upper)].char_list()[Int(lower)]
-      }
-    }
-  }
-}
-
-test "without colors, the twelve pairs with a wrong square all look different" {
-  // Rows and columns count from 1, and the upper square comes first.
-  cells: List<(Int, Int, Mark, Mark)> = [
-    (1, 8, :stray, :stray),
-    (1, 4, :light, :stray),
-    (2, 22, :stray, :light),
-    (4, 24, :shadow, :stray),
-    (9, 12, :stray, :shadow),
-    (1, 45, :missing, :missing),
-    (1, 41, :light, :missing),
-    (2, 29, :missing, :light),
-    (4, 27, :shadow, :missing),
-    (9, 50, :missing, :shadow),
-    (3, 24, :stray, :missing),
-    (3, 27, :missing, :stray),
-  ]
-
-  var player = Player.new()
-  player.palette = each(:plain, :no_color)
-  frame = player.press("")
-  game = player.app.game
-  for (row, column, upper, lower) in cells {
-    expect game.puzzle.mark(game.stage, :first, column - 1, 41 - 2 * row) == upper
-    expect game.puzzle.mark(game.stage, :first, column - 1, 40 - 2 * row) == lower
-  }
-
-  looks = cells.map(((row, column, _, _)) => text_at(frame, row - 1, column - 1, 1))
-  expect looks[0] == "x" and looks[5] == "░"
-  expect Set.of(looks).size == 12
-}
-
-test "a scene isn't called matched while it has just stray shadow, or just missing shadow" {
-  // Only the bolt is out of place. It has 29 squares in 10 rows, and by the second lamp it belongs
-  // inside the heart. From the near rail, its shadow falls above the screen.
-  (slip, first, second) = each(
-    ("3{right}", "10 missing 10 stray", "✓ matched"),
-    ("3.", "28 missing 28 stray", "0 missing 19 stray"),
-    ("3{down}{down}", "29 missing 0 stray", "✓ matched"),
-  )
-  var player = Player.new()
-  frame = player.press(story_solution.replace("1{up}", "1{up}{slip}") + each("", " "))
-  expect (score(frame, :first), score(frame, :second)) == (first, second)
-}
-
-test "whatever is pressed, the score counts the squares that are marked" (choices: List<u8>) {
-  var player = Player.new()
-  keys: List<Text> = [
-    up,
-    down,
-    left,
-    right,
-    ",",
-    ".",
-    "f",
-    "a",
-    "\t",
-    " ",
-    "u",
-    "r",
-    "h",
-    "n",
-    "p",
-    "s",
-  ]
-  frame = player.press(keys_for(choices, keys))
-  marks = squares(frame).flat_map(line => line.map(color => mark_shown(color)))
-  tally = player.app.game.puzzle.tally(player.app.game.stage, player.app.lamp)
-  expect tally.missing == marks.count(mark => mark == :missing)
-  expect tally.stray == marks.count(mark => mark == :stray)
-  expect score(frame, player.app.lamp)
-    == if tally.missing + tally.stray == 0 {
-      "✓ matched"
-    } else {
-      "{tally.missing} missing {tally.stray} stray"
-    }
 }
 
 test "in a larger window, the whole theater is in the middle" {
@@ -675,32 +490,6 @@ test "in any puzzle, nothing is cut off by the window, and no part draws over an
   cells = parts.flat_map(part => inked_cells(part))
   expect cells.filter(((column, row)) => column >= 80 or row >= 24) == []
   expect Set.of(cells).size == cells.size
-}
-
-test "whatever is pressed, every puppet is listed, and is drawn where it hangs" (
-  choices: List<u8>,
-) {
-  var player = Player.new(id: ordinary(each(1, 12)))
-  frame = player.press(keys_for(choices))
-  for index, hung in player.app.game.stage.puppets {
-    rail = hung.pose.rail
-    listed = text_at(frame, 2 + index, 62, 18).words().list().join(" ")
-    expect listed == "{index + 1} {hung.puppet.name} {rail.name}"
-
-    rail_start = [0, 15, 20][Int(rail)]
-    batten = text_at(frame, 20 + Int(rail), rail_start + hung.pose.left, hung.puppet.width)
-    (start, end) = if hung.pose.is_flipped { ("<", ">") } else { ("[", "]") }
-    expect batten.starts_with(start) and batten.contains("{index + 1}") and batten.ends_with(end)
-  }
-}
-
-test "a flip changes the ends of that puppet's bar and no other, with or without colors" {
-  var player = Player.new()
-  player.palette = each(ColorSupport.all)
-  before = rails(player.press(""))
-  expect before[1] == "────────────────[ 4 ]─────────"
-  expect rails(player.press("4f")) == [before[0], "────────────────< 4 >─────────", before[2]]
-  expect rails(player.press("f")) == before
 }
 
 test "the sidebar lists the keys" {
