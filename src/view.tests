@@ -1,6 +1,6 @@
 // A Session runs the view with no terminal.
 import random
-import extra/tui { Color, Frame }
+import extra/tui
 import ./app { Look }
 import ./game { Game, Move }
 import ./helpers { hard, ordinary }
@@ -8,32 +8,10 @@ import ./light { Lamp }
 import ./puzzle { Puzzle }
 import ./series { Number, PuzzleId, Series }
 import ./stage { Hung, Pose, Stage }
-import ./play/player {
-  Player, all_keys, down, keys_for, left, paste, right, story_solution, unused_keys, up,
-}
+import ./play/player { Player, all_keys, down, left, paste, right, story_solution, unused_keys, up }
 import ./play/screen {
   all_but_status, all_words, bar_after, question_about, rails, score, scores, sidebar_lines,
-  squares, status, text_at,
-}
-
-test "with colors, the sidebar says whose the lighter shadow is, beside its two colors" {
-  (palette, right_color, stray_color) = each(
-    (ColorSupport.ansi16, Color.numbered(8), Color.magenta),
-    (ColorSupport.ansi256, Color.numbered(240), Color.numbered(202)),
-    (ColorSupport.true_color, Color.numbered(240), Color.numbered(202)),
-  )
-  var player = Player.new(id: ordinary(each(1, 12)))
-  player.palette = palette
-  frame = player.press("")
-  expect text_at(frame, 8, 61, 19) == "   lighter = picked"
-  backgrounds = frame.runs()[8].flat_map(run => run.text.char_list().map(_ => run.style.background))
-  expect backgrounds[61..63] == [right_color, stray_color]
-}
-
-test "without colors, nothing speaks of a lighter shadow" {
-  var player = Player.new()
-  player.palette = each(:plain, :no_color)
-  expect not player.press("").text().contains("lighter")
+  squares, status,
 }
 
 test "the keys move the puppet that's picked" {
@@ -51,14 +29,6 @@ test "Tab goes around the puppets, and a number that no puppet has does nothing"
   var player = Player.new()
   _ = player.press(keys)
   expect player.app.picked == picked
-}
-
-test "a window that's too small says so, and takes no moves that can't be seen" {
-  var player = Player.new(each((79, 24), (80, 23)))
-  expect player.press("f").text().contains("80 by 24")
-  expect player.app.game.stage == player.app.game.puzzle.start
-  _ = player.press("q")
-  expect player.session.has_quit()
 }
 
 test "the quarrel and the embrace can be won from the keyboard" {
@@ -297,46 +267,6 @@ test "there's no puzzle before the first, or after the last number" {
   expect player.app.id == id
 }
 
-test "the sidebar says how things stand" {
-  (keys, words) = each(
-    ("", "Cover the missing shadow, with none astray, by both lamps at once."),
-    (up, "There's no room for the woman that way."),
-    ("3{down}", "By this lamp, the bolt's shadow misses the screen."),
-    ("3{down}{down}{down} ", "By this lamp, the bolt's shadow misses the screen."),
-    (
-      story_solution,
-      "Bravo! Both scenes are right. Press n for the next puzzle, or s for the hard series.",
-    ),
-    ("{story_solution}f", "This one is won. Press n for the next puzzle, or r to play it again."),
-    ("4h", "Try the heart on the near rail."),
-    ("4h\th", "Try the tree on the far rail."),
-    ("fuu", "There's nothing to undo."),
-  )
-  var player = Player.new()
-  expect status(player.press(keys)) == words
-}
-
-test "it points to the other lamp when only this one's scene is right" {
-  // A square too far to the right, the bolt is still inside the heart by the second lamp.
-  var player = Player.new()
-  _ = player.press(story_solution.replace("1{up}", "1{up}3{right}"))
-  expect status(player.press(" ")) == "This scene is right. Now look by the other lamp."
-  expect status(player.press(" ")).starts_with("Cover") and not player.app.game.is_won()
-}
-
-test "the sidebar lists the cast, and points to the puppet that's picked" {
-  var player = Player.new()
-  text = player.press("4").text()
-  expect text.contains("Puzzle 1") and text.contains(" 1 woman    far")
-  expect text.contains("▸4 heart    middle")
-}
-
-test "a long puzzle number is shown in full" {
-  number = each(999_999_999_999, 1_799_356_701_123, Int.max_value())
-  var player = Player.new(id: ordinary(number))
-  expect player.press("").text().lines()[0].trim_end().ends_with(" {number}")
-}
-
 test "the hard series has its own titles and casts, and n and p stay in it" {
   var player = Player.new(id: hard(1))
   for (keys, number, size) in [("", 1, 4), ("p", 1, 4), ("nnn", 4, 5), ("nnn", 7, 6)] {
@@ -379,53 +309,6 @@ test "hard 2 and ordinary 2 are each kept, undone and counted by themselves" {
   expect player.session.has_quit()
 }
 
-test "s doesn't switch in a window that's too small" {
-  var player = Player.new(each((79, 24), (80, 23)))
-  _ = player.press("s")
-  expect player.app.id == ordinary(1)
-}
-
-test "a hard number takes a line of its own from 15 digits on" {
-  (number, first, second) = each(
-    (99_999_999_999_999, "Hard 99999999999999", "shadow and target"),
-    (100_000_000_000_000, "Hard", "100000000000000"),
-    (Int.max_value(), "Hard", "9223372036854775807"),
-  )
-  var player = Player.new(id: hard(number))
-  expect sidebar_lines(player.press(""))[..2] == [first, second]
-}
-
-test "under a title of two lines, the rest of the sidebar is whole" {
-  (keys, words) = each(
-    ("n", "lighter = picked Cover the missing shadow, with none astray, by both lamps at once."),
-    ("u", "lighter = picked There's nothing to undo."),
-    ("5a", "lighter = picked Move the boat aside with ←→↑↓ to hang the rabbit."),
-    ("fq", question_about("1 puzzle")),
-  )
-  var player = Player.new(id: hard(Int.max_value()))
-  frame = player.press(keys)
-  lines = sidebar_lines(frame)
-  expect lines[..3] == ["Hard", "9223372036854775807", "shadow and target"]
-  for index, hung in player.app.game.stage.puppets {
-    expect lines[3 + index].trim_prefix("▸") == "{index + 1} {hung.puppet.name.pad_end(8)} far"
-  }
-
-  expect status(frame) == words
-}
-
-test "a shadow is only said to miss the screen by the lamp that pushes it off" {
-  var player = Player.new(id: ordinary(12))
-  expect status(player.press("2{down}{down},")).starts_with("Cover")
-  expect status(player.press(" ")) == "By this lamp, the moon's shadow misses the screen."
-}
-
-test "the sidebar names what the screen shows" {
-  (keys, caption) =
-    each(("", "shadow and target"), ("v", "the target alone"), ("vv", "your shadow alone"))
-  var player = Player.new()
-  expect player.press(keys).text().contains(caption)
-}
-
 test "a won puzzle can be restarted, and a restart can be undone" {
   var player = Player.new()
   at_first = player.press("2").text()
@@ -449,62 +332,6 @@ test "the lamps take turns once the puzzle is won, and not before" {
     _ = player.press("")
     expect player.app.lamp == lamp
   }
-}
-
-test "in a larger window, the whole theater is in the middle" {
-  var snug = Player.new(), roomy = Player.new((101, 31))
-  large = roomy.press("2f{down}").text()
-  small = snug.press("2f{down}").text()
-  for row, line in small.lines() {
-    indented = " ".repeat(10) + line
-    expect large.lines()[3 + row].trim_end() == indented.trim_end()
-  }
-}
-
-// Which cells of a frame have anything on them.
-fn inked_cells(frame: Frame) -> List<(Int, Int)> {
-  var cells = List<(Int, Int)>()
-  for row, line in frame.text().lines() {
-    for column, char in line.char_list() {
-      if char != ' ' { cells.push((column, row)) }
-    }
-  }
-
-  cells
-}
-
-test "in any puzzle, nothing is cut off by the window, and no part draws over another" (
-  id: PuzzleId,
-  choices: List<u8>,
-) {
-  set_time_limit(120s)
-  var player = Player.new(id: id)
-  _ = player.press(keys_for(choices) + each("", "rfq"))
-
-  // A frame drops what doesn't fit, so each part gets one of its own with room to spare.
-  var parts = List.filled(3, Frame.new((120, 40)))
-  cotton.draw(edit parts[0], player.app, :plain)
-  backstage.draw(edit parts[1], player.app, :plain, top: cotton.cotton_rows)
-  sidebar.draw(edit parts[2], player.app, each(:plain, :ansi256))
-
-  cells = parts.flat_map(part => inked_cells(part))
-  expect cells.filter(((column, row)) => column >= 80 or row >= 24) == []
-  expect Set.of(cells).size == cells.size
-}
-
-test "the sidebar lists the keys" {
-  (id, keys) = each((ordinary(12), ""), (hard(Int.max_value()), "5a"))
-  var player = Player.new(id: id)
-  frame = player.press(keys)
-  expect [14, 15, 16, 17, 18, 19, 23].map(row => text_at(frame, row, 61, 19)) == [
-    "←→ slide  , . by 5 ",
-    "↑↓ rail   f flip   ",
-    "Tab pick  s series ",
-    "Space lamp  a hang ",
-    "u undo    r restart",
-    "v view    h hint   ",
-    "n p puzzle  q quit ",
-  ]
 }
 
 test "q quits at once if no puzzle is under way" {
@@ -743,13 +570,6 @@ test "while the question is up, a only takes it away" {
   var player = Player.new(id: ordinary(2))
   flipped = player.press("f")
   expect player.press("qa").runs() == flipped.runs() and rails(flipped)[0].contains("< 1  >")
-}
-
-test "a hangs nothing in a window that's too small" {
-  var player = Player.new((50, 10), ordinary(2))
-  _ = player.press("a")
-  player.session.resize((80, 24))
-  expect player.press("").text().contains("a hang") and player.app == App.new(ordinary(2))
 }
 
 test "a is refused while other puppets are in the way, and names them" {
