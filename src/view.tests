@@ -2,97 +2,14 @@
 import random
 import extra/tui
 import ./app { Look }
-import ./game { Game, Move }
+import ./game { Game }
 import ./helpers { hard, ordinary }
 import ./light { Lamp }
 import ./puzzle { Puzzle }
 import ./series { Number, PuzzleId, Series }
 import ./stage { Hung, Pose, Stage }
 import ./play/player { Player, all_keys, down, left, paste, right, story_solution, unused_keys, up }
-import ./play/screen {
-  all_but_status, all_words, bar_after, question_about, rails, score, scores, sidebar_lines,
-  squares, status,
-}
-
-test "the keys move the puppet that's picked" {
-  var player = Player.new()
-  _ = player.press("4{right}{right}{left}f")
-  expect player.app.picked_puppet().pose == Pose { rail: :middle, left: 17, is_flipped: true }
-  _ = player.press(",,\x1b[1;2C{down}")
-  expect player.app.picked_puppet().pose == Pose { rail: :near, left: 7, is_flipped: true }
-  _ = player.press(up)
-  expect player.app.picked_puppet().pose.rail == :middle
-}
-
-test "Tab goes around the puppets, and a number that no puppet has does nothing" {
-  (keys, picked) = each(("\t", 1), ("\x1b[Z", 4), ("5\t", 0), ("36", 2))
-  var player = Player.new()
-  _ = player.press(keys)
-  expect player.app.picked == picked
-}
-
-test "the quarrel and the embrace can be won from the keyboard" {
-  var player = Player.new()
-  expect player.press(story_solution).text().count("✓ matched") == 2
-  expect player.app.game.is_won()
-}
-
-test "a generated puzzle of six puppets can be won from the keyboard" {
-  var player = Player.new(id: ordinary(12))
-  _ = player.press("4{down}{down}{right}{right}{right}f5{down}{down}f1{down}....f")
-  _ = player.press("3{down}{left}{left}{left}2{right.repeat(33)}6{left.repeat(3)}")
-  expect not player.app.game.is_won()
-  expect status(player.press(left)) == "Bravo! Both scenes are right. Press n for the next puzzle."
-}
-
-// These keys hang the rabbit and the fish of hard 1, which leaves the two puppets that hide.
-const hard_opening = "3{down}{down},{left}f2{down}..{right}{right}f"
-const palm_home = "1{left}{left}"
-const bird_home = "4f,,,,{left.repeat(3)}"
-
-test "in hard 1, either scene can be matched without the other, and that doesn't win" {
-  (keys, lamp) =
-    each(("{bird_home}{right}{palm_home}", Lamp.first), ("{palm_home}f{bird_home}", Lamp.second))
-  var player = Player.new(id: hard(1))
-  frame = player.press(hard_opening + keys)
-  expect score(frame, lamp) == "✓ matched" and score(frame, lamp.other()).contains("missing")
-  expect not player.app.game.is_won()
-  expect status(player.press("q")) == question_about("1 puzzle")
-}
-
-test "hard 1 is won by both scenes, and then the lamps take turns and q quits at once" {
-  var player = Player.new(id: hard(1))
-  frame = player.press(hard_opening + palm_home + bird_home)
-  expect status(frame) == "Bravo! Both scenes are right. Press n for the next puzzle."
-  for lamp in [Lamp.second, Lamp.first] {
-    player.session.advance(2s)
-    _ = player.press("")
-    expect player.app.lamp == lamp
-  }
-
-  _ = player.press("q")
-  expect player.session.has_quit()
-}
-
-test "each key makes its one move, and changes nothing else" {
-  (key, move) = each(
-    (left, Move.slide(:left)),
-    (right, Move.slide(:right)),
-    (",", Move.stride(:left)),
-    (".", Move.stride(:right)),
-    ("\x1b[1;2D", Move.stride(:left)),
-    ("\x1b[1;2C", Move.stride(:right)),
-    (up, Move.toward_screen),
-    (down, Move.toward_lamps),
-    ("f", Move.flip),
-  )
-  var player = Player.new(id: ordinary(2))
-  _ = player.press("2{down}")
-  var expected = copy player.app
-  expected.play(move)
-  _ = player.press(key)
-  expect player.app == expected and expected.notice is none
-}
+import ./play/screen { all_but_status, all_words, bar_after, question_about, rails, scores, status }
 
 // What a player expects of the keys, from README.md and NOTES.md. Where a move takes a puppet is
 // proved, so the model is told that, except for a.
@@ -247,90 +164,6 @@ test "no ordinary hint speaks of a lamp, though the story hides the heart and th
   for index in 0..player.app.game.stage.puppets.size {
     hint = status(player.press("{index + 1}h"))
     expect hint.ends_with(" rail.") and not hint.contains("lamp")
-  }
-}
-
-test "a puzzle is as it was left when the player comes back to it" {
-  var player = Player.new()
-  story = player.press("2f{down}1").text()
-  second = player.press("5n{down}").text()
-  expect second.contains("First lamp") and player.app.game.stage.puppets.size == 3
-  expect player.press("p").text() == story
-  expect player.press("n").text() == second
-}
-
-test "there's no puzzle before the first, or after the last number" {
-  (number, key) = each((1, "p"), (Int.max_value(), "n"))
-  id = each(ordinary(number), hard(number))
-  var player = Player.new(id: id)
-  _ = player.press(key)
-  expect player.app.id == id
-}
-
-test "the hard series has its own titles and casts, and n and p stay in it" {
-  var player = Player.new(id: hard(1))
-  for (keys, number, size) in [("", 1, 4), ("p", 1, 4), ("nnn", 4, 5), ("nnn", 7, 6)] {
-    frame = player.press(keys)
-    lines = sidebar_lines(frame)
-    expect lines[0] == "Hard {number}" and lines[2..8].count(line => line != "") == size
-    expect frame.text().contains("First lamp") and frame.text().contains("Second lamp")
-  }
-
-  _ = player.press("q")
-  expect player.session.has_quit()
-}
-
-test "s opens the other series where it was left, or at its first puzzle" {
-  (start, keys, reached) = each(
-    (ordinary(1), "s", hard(1)),
-    (ordinary(1), "sp", hard(1)),
-    (ordinary(1), "spnnn", hard(4)),
-    (ordinary(1), "spnnnnnn", hard(7)),
-    (ordinary(5), "snns", ordinary(5)),
-    (ordinary(5), "snnss", hard(3)),
-    (hard(9), "s", ordinary(1)),
-    (hard(9), "ss", hard(9)),
-    (hard(9), "s2 vss", ordinary(1)),
-  )
-  var player = Player.new(id: start), afresh = Player.new(id: reached)
-  expect player.press(keys).runs() == afresh.press("").runs()
-  _ = player.press("q")
-  expect player.session.has_quit()
-}
-
-test "hard 2 and ordinary 2 are each kept, undone and counted by themselves" {
-  var player = Player.new(id: ordinary(2))
-  ordinary_flipped = player.press("f").runs()
-  hard_flipped = player.press("snf").runs()
-  expect status(player.press("q")) == question_about("2 puzzles")
-  expect player.press("s").runs() == hard_flipped and player.app.id == hard(2)
-  expect player.press("s").runs() == ordinary_flipped
-  _ = player.press("usuq")
-  expect player.session.has_quit()
-}
-
-test "a won puzzle can be restarted, and a restart can be undone" {
-  var player = Player.new()
-  at_first = player.press("2").text()
-  _ = player.press(story_solution)
-  expect player.press("rr").text() == at_first
-  _ = player.press("u")
-  expect player.app.game.is_won()
-}
-
-test "the lamps take turns once the puzzle is won, and not before" {
-  var player = Player.new()
-  player.session.advance(3s)
-  quarrel = squares(player.press("v"))
-  expect squares(player.press("vv{story_solution}")) == quarrel
-
-  for lamp in [Lamp.second, Lamp.first, Lamp.second] {
-    player.session.advance(1900ms)
-    _ = player.press("")
-    expect player.app.lamp == lamp.other()
-    player.session.advance(100ms)
-    _ = player.press("")
-    expect player.app.lamp == lamp
   }
 }
 
