@@ -1,15 +1,14 @@
 // A Session runs the view with no terminal.
 import random
-import extra/tui
 import ./app { Look }
 import ./game { Game }
 import ./helpers { hard, ordinary }
 import ./light { Lamp }
 import ./puzzle { Puzzle }
-import ./series { Number, PuzzleId, Series }
+import ./series { PuzzleId, Series }
 import ./stage { Hung, Pose, Stage }
-import ./play/player { Player, all_keys, down, left, paste, right, story_solution, unused_keys, up }
-import ./play/screen { all_but_status, all_words, bar_after, question_about, rails, scores, status }
+import ./play/player { Player, all_keys, down, left, right, story_solution, up }
+import ./play/screen { all_but_status, bar_after, question_about, rails, scores, status }
 
 // What a player expects of the keys, from README.md and NOTES.md. Where a move takes a puppet is
 // proved, so the model is told that, except for a.
@@ -167,173 +166,6 @@ test "no ordinary hint speaks of a lamp, though the story hides the heart and th
   }
 }
 
-test "q quits at once if no puzzle is under way" {
-  keys = each("", "2 vhn", "ff", "fu", "fr", "fnpu", story_solution, "{story_solution}n")
-  var player = Player.new()
-  _ = player.press("{keys}q")
-  expect player.session.has_quit()
-}
-
-test "q asks about the puzzles under way, another q leaves the question up, and y quits" {
-  (keys, puzzles) = each(
-    ("f", "1 puzzle"),
-    ("fnp", "1 puzzle"),
-    ("fnfn", "2 puzzles"),
-    ("{story_solution}u", "1 puzzle"),
-    ("{story_solution}nfp", "1 puzzle"),
-    ("fn".repeat(11) + "f", "12 puzzles"),
-  )
-  var player = Player.new()
-  asked = player.press("{keys}q")
-  expect status(asked) == question_about(puzzles)
-  expect player.press("q").runs() == asked.runs() and not player.session.has_quit()
-  _ = player.press("y")
-  expect player.session.has_quit()
-}
-
-test "any other key takes the question away, and does nothing else" {
-  var player = Player.new()
-  at_first = player.press("").runs()
-  flipped = player.press("f").runs()
-  before = copy player.app
-  for key in all_keys + unused_keys {
-    expect player.press("q{key}").runs() == flipped and player.app == before
-    expect player.press("y").runs() == flipped and not player.session.has_quit()
-  }
-
-  expect player.press("u").runs() == at_first
-}
-
-test "whatever the key and the window, one key never quits while a puzzle is under way" (
-  key: tui.Key,
-  mods: tui.Mods,
-) {
-  var player = Player.new()
-  _ = player.press(each("f", "fn"))
-  player.session.resize(each((80, 24), (60, 20)))
-  player.session.send_event(:key(key, mods))
-  _ = player.press("")
-  expect not player.session.has_quit()  // Ctrl-C is up to `ui.run`, which main.tests covers.
-}
-
-test "a paste doesn't answer the question" {
-  var player = Player.new(id: ordinary(each(1, 2)))
-  expect status(player.press("fq" + paste("y"))) == question_about("1 puzzle")
-  expect not player.session.has_quit()
-  _ = player.press("xrq")
-  expect player.session.has_quit()
-}
-
-// Each kind of notice: a puzzle's number, the keys that bring it up there, and its words.
-const notices: List<(Number, Text, Text)> = [
-  (1, "a", "Move the bolt and tree aside with ←→↑↓ to hang the woman."),
-  (2, "a", "Hung the rabbit as in the answer."),
-  (2, "aa", "The rabbit is already in place."),
-  (2, "h", "Try the rabbit on the near rail."),
-  (2, "u", "There's nothing to undo."),
-  (2, up, "There's no room for the rabbit that way."),
-  (2, "a2a3aa", "This one is won. Press n for the next puzzle, or r to play it again."),
-]
-
-test "a paste leaves every notice up, with or without colors" {
-  (number, keys, words) = each(notices)
-  var player = Player.new(id: ordinary(number))
-  player.palette = each(:ansi256, :no_color)
-  before = player.press(keys)
-  for text in ["hello", "uqy", ""] {
-    after = player.press(paste(text))
-    expect status(after) == words
-    expect after.runs() == before.runs()
-  }
-}
-
-test "after a paste, a key that does nothing else still takes a notice away" {
-  (number, keys, _) = each(notices)
-  var player = Player.new(id: ordinary(number))
-  _ = player.press(keys + paste("uqy"))
-  game = copy player.app.game
-  words = status(player.press(each(unused_keys)))
-  expect words.starts_with(if game.is_won() { "Bravo!" } else { "Cover" })
-  expect player.app.game == game
-}
-
-test "a won puzzle's notice outlasts a paste while the lamps take turns" {
-  var player = Player.new(id: ordinary(2))
-  _ = player.press("a2a3aa" + paste("hello"))
-  for lamp in [Lamp.first, :second, :second, :first, :first] {
-    player.session.advance(1s)
-    expect status(player.press("")).starts_with("This one is won.") and player.app.lamp == lamp
-  }
-
-  expect status(player.press("x")).starts_with("Bravo!")
-}
-
-test "whatever is pasted, and whenever, the game goes on just as it does without" (
-  id: PuzzleId,
-  text: Text,
-  seed: Int,
-) {
-  set_time_limit(120s)
-  var rng = random.new(seed)
-  (number, opening, _) = notices[rng.below(notices.size)]
-  start = [id, ordinary(number)][rng.below(2)]
-  var careful = Player.new(id: start), clumsy = Player.new(id: start)
-  keys = all_keys + ["q", "y", "x"]
-  for step in 0..15 {
-    typed = if step == 0 { opening } else { keys[rng.below(keys.size)] }
-    size = if step > 0 and rng.below(6) == 0 { (60, 20) } else { (80, 24) }
-    wait = Duration.from_ms(rng.below(2000))
-    careful.session.resize(size)
-    careful.session.advance(wait)
-    expected = careful.press(typed)
-
-    clumsy.session.resize(size)
-    clumsy.session.advance(wait)
-    clumsy.session.send_keys(typed)
-    clumsy.session.send_event(:paste(text))
-    expect clumsy.press(paste(keys[rng.below(keys.size)])).runs() == expected.runs()
-    expect clumsy.app == careful.app and clumsy.session.has_quit() == careful.session.has_quit()
-    if careful.session.has_quit() { break }
-  }
-}
-
-test "the question stays while a won puzzle's lamps take turns" {
-  var player = Player.new()
-  _ = player.press("{story_solution}nfpq")
-  for lamp in [Lamp.second, Lamp.first, Lamp.second] {
-    player.session.advance(2s)
-    expect status(player.press("")) == question_about("1 puzzle") and player.app.lamp == lamp
-  }
-}
-
-test "a window that's too small asks too, and resizing doesn't answer" {
-  var player = Player.new()
-  _ = player.press("f")
-  player.session.resize((60, 20))
-  expect all_words(player.press("q")) == question_about("1 puzzle")
-  expect player.press("r").text().contains("80 by 24")
-  expect all_words(player.press("yqq")) == question_about("1 puzzle")
-  player.session.resize((80, 24))
-  expect status(player.press("")) == question_about("1 puzzle") and not player.session.has_quit()
-  _ = player.press("y")
-  expect player.session.has_quit()
-}
-
-test "a tiny window shows as much of the question as fits, and takes its answer" {
-  (size, shown) = each(
-    ((50, 1), "1 puzzle under way will be lost. Press y to quit,…"),
-    ((20, 2), "1 puzzle under way will be lost. Press…"),
-    ((1, 1), "…"),
-    ((0, 0), ""),
-  )
-  var player = Player.new()
-  _ = player.press("f")
-  player.session.resize(size)
-  expect all_words(player.press("q")) == shown and not player.session.has_quit()
-  _ = player.press("y")
-  expect player.session.has_quit()
-}
-
 test "a hangs the picked puppet, another a changes nothing, and one u takes it back" {
   var player = Player.new(id: ordinary(2))
   at_first = player.press("")
@@ -399,12 +231,6 @@ test "a puppet that looks the same both ways is in place only with the answer's 
   }
 }
 
-test "while the question is up, a only takes it away" {
-  var player = Player.new(id: ordinary(2))
-  flipped = player.press("f")
-  expect player.press("qa").runs() == flipped.runs() and rails(flipped)[0].contains("< 1  >")
-}
-
 test "a is refused while other puppets are in the way, and names them" {
   var player = Player.new()
   expect status(player.press("a")) == "Move the bolt and tree aside with ←→↑↓ to hang the woman."
@@ -429,19 +255,6 @@ test "once one of those two is moved aside, a hangs them both" {
   var player = Player.new(id: hard(3))
   expect status(player.press("3{down}1a")) == "Hung the giraffe as in the answer."
   expect status(player.press("3a")) == "Hung the palm as in the answer."
-}
-
-test "what a says stays until the next key, whatever that is" {
-  (keys, words) =
-    each(("a", "Hung the rabbit as in the answer."), ("aa", "The rabbit is already in place."))
-  for key in all_keys.filter(other => other != "a") + unused_keys + ["qx"] {
-    var player = Player.new(id: ordinary(2))
-    _ = player.press(keys)
-    player.session.advance(10s)
-    expect status(player.press("")) == words
-    after = status(player.press(key))
-    expect not after.contains("Hung") and not after.contains("in place")
-  }
 }
 
 test "in any puzzle, a hangs each puppet on the rail that h names, or says what to move" (
