@@ -1,13 +1,13 @@
-// A Session runs the view with no terminal.
+// Compares long runs of keys with a plain model.
 import random
-import ./app { Look }
-import ./helpers { hard, ordinary }
-import ./light { Lamp }
-import ./puzzle { Puzzle }
-import ./series { PuzzleId, Series }
-import ./stage { Hung, Stage }
-import ./play/player { Player, all_keys }
-import ./play/screen { question_about, status }
+import ../app { Look }
+import ../helpers { hard, ordinary }
+import ../light { Lamp }
+import ../puzzle { Puzzle }
+import ../series { PuzzleId, Series }
+import ../stage { Hung, Stage }
+import ./player { Player, all_keys }
+import ./screen { question_about, status }
 
 // What a player expects of the keys, from README.md and NOTES.md. Where a move takes a puppet is
 // proved, so the model is told that, except for a.
