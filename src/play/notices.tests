@@ -15,15 +15,23 @@ pub const notices: List<(Number, Text, Text)> = [
   (2, "a2a3aa", "This one is won. Press n for the next puzzle, or r to play it again."),
 ]
 
-test "what a says stays until the next key, whatever that is" {
-  (keys, words) =
-    each(("a", "Hung the rabbit as in the answer."), ("aa", "The rabbit is already in place."))
-  for key in all_keys.filter(other => other != "a") + unused_keys + ["qx"] {
-    var player = Player.new(id: ordinary(2))
-    _ = player.press(keys)
-    player.session.advance(10s)
-    expect status(player.press("")) == words
-    after = status(player.press(key))
+test "a notice stays until the next key, whatever that is" {
+  set_time_limit(120s)
+  (number, keys, words) = each(notices)
+  key = each(all_keys + unused_keys + ["qx"])
+  var player = Player.new(id: ordinary(number))
+  _ = player.press(keys)
+  player.session.advance(10s)
+  expect status(player.press("")) == words
+
+  // The key may bring up a notice of its own, so compare with a player who had none left.
+  var other = Player.new(id: ordinary(number))
+  expect status(other.press(keys + "x")) != words
+  other.session.advance(10s)
+  _ = other.press("")
+  after = status(player.press(key))
+  expect after == status(other.press(key))
+  if key != "a" {
     expect not after.contains("Hung") and not after.contains("in place")
   }
 }

@@ -51,8 +51,8 @@ pub const unused_keys: List<Text> = [
 pub const story_solution = "4{down}{left}1f{down}2f{down}5{right}..3f{right}1{up}2{right.repeat(4)}"
 
 // Turns a test's generated choices into a short run of the game's keys.
-pub fn keys_for(choices: [u8], keys: [Text] = all_keys) -> Text {
-  choices.first_items(30).map(choice => keys[choice % keys.size]).join("")
+pub fn keys_for(choices: [u8]) -> Text {
+  choices.first_items(30).map(choice => all_keys[choice % all_keys.size]).join("")
 }
 
 // What a terminal sends for a paste.

@@ -2,7 +2,7 @@
 import colors { ColorSupport }
 import extra/tui { Frame }
 import ../helpers { ordinary }
-import ./player { Player, down, keys_for, left, right, story_solution, up }
+import ./player { Player, down, keys_for, right, story_solution, up }
 import ./screen { mark_shown, rails, score, squares, text_at }
 
 test "the rails, the lamps and both scores are below the screen" {
@@ -78,25 +78,7 @@ test "a scene isn't called matched while it has just stray shadow, or just missi
 
 test "whatever is pressed, the score counts the squares that are marked" (choices: List<u8>) {
   var player = Player.new()
-  keys: List<Text> = [
-    up,
-    down,
-    left,
-    right,
-    ",",
-    ".",
-    "f",
-    "a",
-    "\t",
-    " ",
-    "u",
-    "r",
-    "h",
-    "n",
-    "p",
-    "s",
-  ]
-  frame = player.press(keys_for(choices, keys))
+  frame = player.press(keys_for(choices).replace("v", ""))  // v takes the marks away.
   marks = squares(frame).flat_map(line => line.map(color => mark_shown(color)))
   tally = player.app.game.puzzle.tally(player.app.game.stage, player.app.lamp)
   expect tally.missing == marks.count(mark => mark == :missing)
