@@ -1,6 +1,7 @@
 // These tests run the real main on a fake terminal. Time is simulated, so waiting takes no time.
 import sockets { FakeSignals }
 import system { FakeEnv, FakeLog, FakeStdin, FakeStdout }
+import tasks
 import unix { FakeTerminal }
 
 with Env = FakeEnv.new(),
@@ -79,6 +80,22 @@ test "--puzzle starts at a later puzzle" {
 test "there's no puzzle 0" {
   Env.arguments = ["--puzzle", "0"]
   expect main() == 2
+}
+
+test "a bad or missing puzzle number is refused before the screen is touched" {
+  arguments = each("--puzzle x", "--puzzle 9223372036854775808", "--puzzle")
+  Env.arguments = arguments.words().map(word => copy word)
+  expect main() == 2 and Stdout.out.is_empty()
+  expect Log.lines.any(line => line.contains("--puzzle"))
+}
+
+test "--help lists both options" {
+  Env.arguments = ["--help"]
+
+  // It ends the program before main returns, which would end the test too if it weren't in a task.
+  tasks.each_index(1, _ => { _ = main() })
+  expect tasks.Exit.quit.calls.map(call => call.args.code) == [0]
+  expect Stdout.out.contains("--puzzle N") and Stdout.out.contains("--hard N")
 }
 
 test "--hard starts at a hard puzzle" {

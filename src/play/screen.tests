@@ -77,6 +77,9 @@ pub fn all_but_status(frame: Frame, top: Size) -> List<Text> {
   List.filled_by(24, row => text_at(frame, row, 0, if top <= row < 14 { 61 } else { 80 }))
 }
 
+// The status when there's nothing else to say.
+pub const usual_words = "Cover the missing shadow, with none astray, by both lamps at once."
+
 pub fn question_about(puzzles: Str) -> Text {
   "{puzzles} under way will be lost. Press y to quit, or another key to stay."
 }

@@ -11,6 +11,13 @@ test "a long puzzle number is shown in full" {
   expect player.press("").text().lines()[0].trim_end().ends_with(" {number}")
 }
 
+test "an ordinary number takes the place of the word Puzzle from 13 digits on" {
+  (number, title) =
+    each((999_999_999_999, "Puzzle 999999999999"), (1_000_000_000_000, "1000000000000"))
+  var player = Player.new(id: ordinary(number))
+  expect sidebar_lines(player.press(""))[..2] == [title, "shadow and target"]
+}
+
 test "a hard number takes a line of its own from 15 digits on" {
   (number, first, second) = each(
     (99_999_999_999_999, "Hard 99999999999999", "shadow and target"),
