@@ -7,7 +7,14 @@ import ./puzzle { Puzzle }
 import ./series { Number, PuzzleId }
 import ./stage { Hung, Rail, fits, moves_only }
 
-// An answer to the last key, which is shown until the next.
+// What the game says about the last key, until the next. `view.dismiss_notice_at_any_key` decides
+// when it goes, so an action for a new key needn't drop it, with one exception.
+//
+// App's claim about `:hung` has to hold whoever calls an action, and can't count on the view. So an
+// action that changes the pick, a puppet or the puzzle drops the notice itself, or gives a new one.
+// `stet prove` points to any that forgets.
+//
+// An action that a timer calls must leave the notice alone, since no key has been pressed.
 pub type Notice =
   | no_room
   | already_won
@@ -41,7 +48,8 @@ pub type App {
 }
   // The picked puppet always exists.
   claim @picked < @game.stage.puppets.size
-  // A puppet that's said to be hung, or in place, hangs exactly as in the answer.
+  // A puppet that's said to be hung, or in place, hangs exactly as in the answer. This is why
+  // `open`, `pick`, `play`, `undo` and `restart` never leave the old notice up.
   claim if @notice is some(:hung | :already_in_place) {
     @game.stage.puppets[@picked] == @game.puzzle.hidden().puppets[@picked]
   }
@@ -143,7 +151,12 @@ pub fn App.pick_next(edit self, step: Int) {
   @pick((@picked + step).floor_mod(@game.stage.puppets.size))
 }
 
-pub fn App.switch_lamp(edit self) { @lamp = @lamp.other() }
+pub fn App.switch_lamp(edit self) {
+  // A won puzzle's timer calls this too, so it leaves the notice and the question as they are.
+  claim identical(self, App { ..old self, lamp: (old @lamp).other() })
+
+  @lamp = @lamp.other()
+}
 
 pub fn App.next_look(edit self) { @look = Look.all[(Int(@look) + 1) % Look.all.size] }
 

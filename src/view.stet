@@ -19,6 +19,7 @@ pub fn show(edit app: App, palette: ColorSupport) {
   ui.with_size((width, height) => {
     if width >= columns and height >= rows {
       theater(app, palette, padding: ((width - columns) / 2, (height - rows) / 2))
+      dismiss_notice_at_any_key(edit app)
       handle_keys(edit app)
       if app.game.is_won() and ui.every("scenes", scene_time) { app.switch_lamp() }
     } else if app.is_asking {
@@ -58,12 +59,17 @@ fn handle_answer(edit app: App) {
   })
 }
 
-fn handle_keys(edit app: App) {
+// Sees each key before its action does, so a notice that the action gives stays up.
+fn dismiss_notice_at_any_key(edit app: App) {
   ui.intercept_keys(event => {
     if event is :key(_, _) { app.dismiss_notice() }  // Pastes come here too.
     false
   })
+}
 
+// A new key needs a line here, and a place in the sidebar's list. `Notice` in app.stet says when
+// its action has to drop the notice.
+fn handle_keys(edit app: App) {
   if ui.is_pressed(:left) { app.play(:slide(:left)) }
   if ui.is_pressed(:right) { app.play(:slide(:right)) }
   if ui.is_pressed(:left, mods: :shift) or ui.is_pressed(:char(',')) { app.play(:stride(:left)) }
