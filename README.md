@@ -1,5 +1,5 @@
 # Two Lamps, One Screen
-A shadow puzzle for the terminal. Flat puppets hang on three rails behind a cotton screen, lit by either of two lamps. Slide them, flip them and move them between rails until one arrangement casts both target scenes. The first puzzle is a quarrel by one lamp and an embrace by the other. The rest are generated from hidden arrangements.
+A shadow puzzle for the terminal. Flat puppets hang on three rails behind a cotton screen, lit by either of two lamps. Slide them, flip them and move them between rails until one arrangement casts both target scenes. The first puzzle is a quarrel by one lamp and an embrace by the other. The rest are generated. A puzzle's *answer* is the arrangement that its targets were made from.
 
     stet build
     tmp/main               # starts with the quarrel
@@ -38,8 +38,8 @@ Below the screen are the rails, seen from above, and the lamps. Each puppet is a
 | f | Flips it |
 | Space | Lights the other lamp |
 | v | Shows the target alone, your shadow alone, or both |
-| h | Names the picked puppet's rail in the hidden arrangement. In a hard puzzle, it also says which lamp hides it, if one does |
-| a | Hangs the picked puppet as it hangs in the hidden arrangement, as one move. If other puppets are in the way, it moves nothing, and names them. Pick each of those and move it aside with the arrows, then try again |
+| h | Names the picked puppet's rail in the answer. In a hard puzzle, it also says which lamp hides it, if one does |
+| a | Hangs the picked puppet as it hangs in the answer, as one move. If other puppets are in the way, it moves nothing, and names them. Pick each of those and move it aside with the arrows, then try again |
 | u, r | Undoes a move, or restarts the puzzle |
 | n, p | Turns to the next puzzle, or the one before, in this series |
 | s | Switches to the other series, where you last were in it |
@@ -55,7 +55,7 @@ A hint or a refusal stays until the next key. A paste isn't a key, and changes n
 Keys such as the arrows arrive as escape sequences. If one stalls just after its start for more than about 50 ms, as for 80 ms on a bad connection, the rest is read as plain keys, since that can't be told from typing. Shift-← then picks puppet 2, for instance. If a paste's mark stalls like that, its start counts as a key, but the pasted text is still ignored.
 
 ## What's proved
-These rules are proved of the game's actions. Which key does which action, and what's then drawn or written on the screen, are only tested. A puzzle's *answer* is its hidden arrangement.
+These rules are proved of the game's actions. Which key does which action, and what's then drawn or written on the screen, are only tested.
 
 Moving
 - Puppets on one rail never overlap, and none hangs past a rail's end.
@@ -107,5 +107,5 @@ The generators are also proved to make the checks below. That these measure shad
 - What each key and option does, that a notice lasts until the next key, and that the lamps take turns after a win.
 - That a paste changes nothing.
 - That a's refusal shows the names of the puppets in the way, whole and in order, and says to use the arrows. Also that doing as it says wins the puzzle.
-- The number of puzzles in the question before quitting, which keys answer it, and that no other key ends the program.
+- The number of puzzles in the question before quitting, which keys reply to it, and that no other key ends the program.
 - The rest of what's drawn: which colors and glyphs the marks have, that each cell is drawn from its own two squares, the picked puppet's lighter shadow, the rails and their bars, and the words of the scores, the hints, the notices and the sidebar. Also that it all fits the window.

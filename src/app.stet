@@ -39,7 +39,7 @@ pub type App {
   pub readonly lamp: Lamp = :first,
   pub readonly look: Look = :compared,
   pub readonly notice: Notice? = none,
-  // The player has been asked whether to quit, and hasn't answered.
+  // The player has been asked whether to quit, and hasn't replied.
   pub readonly is_asking: Bool = false,
   // Where the player last was in the other series.
   other_number: Number = 1,
@@ -51,7 +51,7 @@ pub type App {
   // A puppet that's said to be hung, or in place, hangs exactly as in the answer. This is why
   // `open`, `pick`, `play`, `undo` and `restart` never leave the old notice up.
   claim if @notice is some(:hung | :already_in_place) {
-    @game.stage.puppets[@picked] == @game.puzzle.hidden().puppets[@picked]
+    @game.stage.puppets[@picked] == @game.puzzle.answer().puppets[@picked]
   }
   // No puzzle is counted twice.
   claim not @set_aside.has(@id)
@@ -182,7 +182,7 @@ pub fn App.play(edit self, move: Move) {
 // It's refused if other puppets are in the way, since a move changes only the one that's picked.
 pub fn App.hang_as_in_answer(edit self) {
   spec before = old @game.stage.puppets
-  spec wanted = (old @game).puzzle.hidden().puppets[old @picked].pose
+  spec wanted = (old @game).puzzle.answer().puppets[old @picked].pose
   claim identical(self, App { ..old self, game: @game, notice: @notice })
   claim moves_only(@picked, before, @game.stage.puppets)
   claim is_undoable(old @game, @game)
@@ -202,7 +202,7 @@ pub fn App.hang_as_in_answer(edit self) {
 
   place = @game.puzzle.place_of(@picked)
   @notice = match @game.play(@picked, :jump(place)) {
-    :moved if @game.is_won() => none  // A notice would hide the Bravo.
+    :moved if @game.is_won() => none  // A notice would replace the Bravo.
     :moved => :hung
     :stayed if @game.stage.puppets[@picked].pose == place => :already_in_place
     :stayed => :place_taken(@game.stage.in_the_way(@picked, place))
@@ -228,7 +228,7 @@ pub fn App.restart(edit self) {
 }
 
 pub fn App.ask_for_hint(edit self) {
-  spec answer = (old @game).puzzle.hidden()
+  spec answer = (old @game).puzzle.answer()
   claim @notice is some(:hint(rail, _)) and rail == answer.puppets[@picked].pose.rail
   claim @notice is some(:hint(_, named))
     and if named is some(lamp) {
@@ -238,7 +238,7 @@ pub fn App.ask_for_hint(edit self) {
     }
 
   hidden_by = if @id.series is :hard { @game.puzzle.hiding_lamp(@picked) } else { none }
-  @notice = :hint(@game.puzzle.hint(@picked), hidden_by)
+  @notice = :hint(@game.puzzle.place_of(@picked).rail, hidden_by)
 }
 
 pub fn App.dismiss_notice(edit self) { @notice = none }

@@ -23,14 +23,14 @@ pub fn Game.new(take puzzle: Puzzle) -> Game {
 }
 
 pub fn Game.is_won(self) -> Bool {
-  claim result == casts_same_shadows(@stage, @puzzle.hidden())
+  claim result == casts_same_shadows(@stage, @puzzle.answer())
 
   @puzzle.is_solved_by(@stage)
 }
 
 // Says whether quitting would throw away the player's work on this puzzle.
 pub fn Game.is_under_way(self) -> Bool {
-  claim result == not (@stage == @puzzle.start or casts_same_shadows(@stage, @puzzle.hidden()))
+  claim result == not (@stage == @puzzle.start or casts_same_shadows(@stage, @puzzle.answer()))
 
   @stage != @puzzle.start and not @is_won()
 }
@@ -123,7 +123,7 @@ pub fn Game.play(edit self, index: Size, move: Move) -> Outcome {
   proved require index < @stage.puppets.size
   claim moves_only(index, old @stage.puppets, @stage.puppets)
   claim (result is :moved) == (@stage != old @stage)
-  claim (result is :already_won) == casts_same_shadows(old @stage, @puzzle.hidden())
+  claim (result is :already_won) == casts_same_shadows(old @stage, @puzzle.answer())
   claim result is :already_won
     or leads_to(old @stage.puppets, index, move, @stage.puppets[index].pose)
   claim @puzzle == old @puzzle

@@ -1,4 +1,4 @@
-// Makes a puzzle by hiding a random arrangement, and keeping its shadows as the targets.
+// Makes a puzzle by hanging an answer at random, and keeping its shadows as the targets.
 import random { Rng }
 import ./light { Lamp, screen_height, screen_width, shades }
 import ./props { props }
@@ -20,8 +20,8 @@ pub spec fn is_small_cast(puppets: [Hung]) -> Bool {
 pub fn from_seed(seed: Int, size: CastSize) -> Puzzle {
   claim result.start.puppets.size == size
   claim is_small_cast(result.start.puppets)
-  claim uses_every_rail(result.hidden())
-  claim is_fair(result.hidden()) and tangled_count(result.hidden()) >= size - 2
+  claim uses_every_rail(result.answer())
+  claim is_fair(result.answer()) and tangled_count(result.answer()) >= size - 2
 
   var rng = random.new(seed)
   loop {

@@ -40,7 +40,7 @@ pub fn from_seed(seed: Int, size: CastSize) -> Puzzle {
   require size >= 4
   claim result.start.puppets.size == size
   claim is_small_cast(result.start.puppets)
-  claim is_hard(result.hidden())
+  claim is_hard(result.answer())
 
   var rng = random.new(seed)
   loop {
@@ -73,7 +73,7 @@ fn ways_to_hide(stage: Stage, lamp: Lamp, index: Size) -> List<Stage> {
 }
 
 fn passes_checks(puzzle: Puzzle, answer: Stage) -> Bool {
-  proved require answer == puzzle.hidden()
+  proved require answer == puzzle.answer()
   claim if result { is_hard(answer) }
 
   Rail.all.all(rail => answer.puppets.any(hung => hung.pose.rail == rail))
@@ -84,7 +84,7 @@ fn passes_checks(puzzle: Puzzle, answer: Stage) -> Bool {
 // Looks for an arrangement that matches this lamp's target and fails the other's, by moving a
 // puppet that the lamp hides. Hiding one isn't enough, since it may have nowhere else to hide.
 fn decoy(puzzle: Puzzle, answer: Stage, lamp: Lamp) -> Stage? {
-  proved require answer == puzzle.hidden()
+  proved require answer == puzzle.answer()
   claim if result is some(found) {
     hides_a_puppet(answer, lamp) and is_decoy(found, answer, lamp)
   }

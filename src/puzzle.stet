@@ -1,8 +1,8 @@
 // A pair of targets, and how an arrangement is judged against them.
 import ./light { Lamp, hides, is_dark, screen_height, screen_width }
-import ./stage { Pose, Rail, Stage }
+import ./stage { Pose, Stage }
 
-// The targets are the shadows of `answer`, which is hidden from the player.
+// The answer is the arrangement whose shadows are the targets. The player isn't shown it.
 pub type Puzzle { pub readonly start: Stage, answer: Stage }
   // It can be won with the puppets that it gives out, and isn't won already.
   claim has_same_puppets(@start, @answer)
@@ -10,7 +10,7 @@ pub type Puzzle { pub readonly start: Stage, answer: Stage }
   claim not @start.puppets.is_empty()
 
 // Claims may look at the whole answer, though the game can only ask about one puppet at a time.
-pub spec fn Puzzle.hidden(self) -> Stage { @answer }
+pub spec fn Puzzle.answer(self) -> Stage { @answer }
 
 pub spec fn has_same_puppets(a: Stage, b: Stage) -> Bool {
   a.puppets.size == b.puppets.size
@@ -32,7 +32,7 @@ spec fn agree_at(a: Stage, b: Stage, x: Int, y: Int) -> Bool {
 pub fn Puzzle.of(take start: Stage, take answer: Stage) -> Puzzle? {
   claim (result is not none)
     == (has_same_puppets(start, answer) and not casts_same_shadows(start, answer))
-  claim if result is some(puzzle) { puzzle.start == start and puzzle.hidden() == answer }
+  claim if result is some(puzzle) { puzzle.start == start and puzzle.answer() == answer }
 
   if start.puppets.size != answer.puppets.size { return none }
   for i, hung in start.puppets {
@@ -62,11 +62,11 @@ fn looks_same(a: Stage, b: Stage) -> Bool {
   true
 }
 
-// Only the outlines count, so this may accept an arrangement that isn't the hidden one.
+// Only the outlines count, so this may accept an arrangement that isn't the answer.
 pub fn Puzzle.is_solved_by(self, stage: Stage) -> Bool {
   claim result == casts_same_shadows(stage, @answer)
 
-  // The marks never send a player looking for a mistake that isn't there, or hide one that is.
+  // The marks never send a player looking for a mistake that isn't there, or leave out one that is.
   claim result == every x in 0..screen_width {
     every y in 0..screen_height {
       @mark(stage, :first, x, y) is :light | :shadow
@@ -79,21 +79,14 @@ pub fn Puzzle.is_solved_by(self, stage: Stage) -> Bool {
 
 pub fn Puzzle.wants_dark(self, lamp: Lamp, x: Int, y: Int) -> Bool { is_dark(@answer, lamp, x, y) }
 
-// The rail that a puppet hangs on in the hidden arrangement.
-pub fn Puzzle.hint(self, index: Size) -> Rail {
-  proved require index < @start.puppets.size
-
-  @answer.puppets[index].pose.rail
-}
-
-// How a puppet hangs in the hidden arrangement.
+// A puppet's place is its pose in the answer.
 pub fn Puzzle.place_of(self, index: Size) -> Pose {
   proved require index < @start.puppets.size
 
   @answer.puppets[index].pose
 }
 
-// The lamp that hides a puppet in the hidden arrangement, if one does.
+// The lamp that hides a puppet in the answer, if one does.
 pub fn Puzzle.hiding_lamp(self, index: Size) -> Lamp? {
   proved require index < @start.puppets.size
 

@@ -26,7 +26,7 @@ pub fn puzzle_at(id: PuzzleId) -> Puzzle {
   }
 
   claim if not id.is_story() { is_small_cast(result.start.puppets) }
-  claim if id.series is :hard { is_hard(result.hidden()) }
+  claim if id.series is :hard { is_hard(result.answer()) }
 
   if id.is_story() { return story.quarrel_and_embrace() }
   size = cast_size(id.series, id.number)

@@ -6,7 +6,7 @@ import ./light { is_dark, screen_height, screen_width }
 fn playbill(series: Series, number: Number) -> Text {
   puzzle = puzzle_at(PuzzleId { series, number })
   cast = puzzle.start.puppets
-  List.filled_by(cast.size, i => "{cast[i].puppet.name} {puzzle.hint(i).name}").join(", ")
+  List.filled_by(cast.size, i => "{cast[i].puppet.name} {puzzle.place_of(i).rail.name}").join(", ")
 }
 
 // A hash of these puzzles' targets, and of the shadows that they start with, by both lamps.

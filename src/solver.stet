@@ -12,7 +12,7 @@ import ./puzzle { has_same_puppets }
 import ./stage { Hung, Pose, Stage, are_apart, fits, moves_only }
 
 pub fn win(edit app: App, answer: Stage) {
-  proved require not app.id.is_story() and answer == app.game.puzzle.hidden()
+  proved require not app.id.is_story() and answer == app.game.puzzle.answer()
   claim terminates
   claim never panics
   claim app.game.is_won() and app.game.puzzle == old app.game.puzzle

@@ -14,7 +14,7 @@ const scene_time = 2s
 
 // This runs again after every key or timer, so change the state only inside a handler.
 pub fn show(edit app: App, palette: ColorSupport) {
-  if app.is_asking { handle_answer(edit app) }
+  if app.is_asking { handle_reply(edit app) }
 
   ui.with_size((width, height) => {
     if width >= columns and height >= rows {
@@ -44,15 +44,15 @@ fn theater(app: App, palette: ColorSupport, padding: (Size, Size)) {
   })
 }
 
-// Takes every key before the game can see it, so that an answer does nothing else.
-fn handle_answer(edit app: App) {
+// Takes every key before the game can see it, so that a reply to the question does nothing else.
+fn handle_reply(edit app: App) {
   ui.intercept_keys(event => {
     match event {
       :key(:char('c'), :ctrl) => return false  // `ui.run` ends the program.
       :key(:char('y'), :plain) => ui.quit()
       :key(:char('q'), :plain) => {}
       :key(_, _) => app.dismiss_question()
-      else => {}  // A paste isn't an answer.
+      else => {}  // A paste isn't a reply.
     }
 
     true

@@ -29,7 +29,7 @@ test "a hard hint also names the lamp that hides the puppet, and each lamp is na
   var player = Player.new(id: hard(each(1..=10))), named = Set<Lamp>()
   puzzle = player.app.game.puzzle
   for index, hung in puzzle.start.puppets {
-    var hint = "Try the {hung.puppet.name} on the {puzzle.hint(index).name} rail."
+    var hint = "Try the {hung.puppet.name} on the {puzzle.place_of(index).rail.name} rail."
     if puzzle.hiding_lamp(index) is some(lamp) {
       hint += if lamp is :first {
         " The first lamp hides it."

@@ -7,7 +7,7 @@ import ./notices { notices }
 import ./player { Player, all_keys, paste, unused_keys }
 import ./screen { question_about, status }
 
-test "a paste doesn't answer the question" {
+test "a paste isn't a reply to the question" {
   var player = Player.new(id: ordinary(each(1, 2)))
   expect status(player.press("fq" + paste("y"))) == question_about("1 puzzle")
   expect not player.session.has_quit()

@@ -61,7 +61,7 @@ test "without colors, whatever is pressed, every cell has the glyph for its two 
   set_time_limit(120s)
   var player = Player.new(id: ordinary(each(1, 12)))
   player.palette = each(:plain, :no_color)
-  for keys in ["", keys_for(choices).replace("v", "")] {  // v hides the marks.
+  for keys in ["", keys_for(choices).replace("v", "")] {  // v takes the marks away.
     frame = player.press(keys)
     game = player.app.game
     for row, line in frame.text().lines()[..20] {

@@ -69,7 +69,7 @@ test "the question stays while a won puzzle's lamps take turns" {
   }
 }
 
-test "a window that's too small asks too, and resizing doesn't answer" {
+test "a window that's too small asks too, and resizing isn't a reply" {
   var player = Player.new()
   _ = player.press("f")
   player.session.resize((60, 20))
@@ -82,7 +82,7 @@ test "a window that's too small asks too, and resizing doesn't answer" {
   expect player.session.has_quit()
 }
 
-test "a tiny window shows as much of the question as fits, and takes its answer" {
+test "a tiny window shows as much of the question as fits, and takes the reply" {
   (size, shown) = each(
     ((50, 1), "1 puzzle under way will be lost. Press y to quit,…"),
     ((20, 2), "1 puzzle under way will be lost. Press…"),

@@ -18,7 +18,7 @@ test "a generated puzzle of six puppets can be won from the keyboard" {
   expect status(player.press(left)) == "Bravo! Both scenes are right. Press n for the next puzzle."
 }
 
-// These keys hang the rabbit and the fish of hard 1, which leaves the two puppets that hide.
+// These keys hang the rabbit and the fish of hard 1, which leaves the two that the lamps hide.
 const hard_opening = "3{down}{down},{left}f2{down}..{right}{right}f"
 const palm_home = "1{left}{left}"
 const bird_home = "4f,,,,{left.repeat(3)}"
