@@ -1,11 +1,11 @@
-import ./helpers { bar, stage_of }
+import ./helpers { bar, puzzle_of, stage_of }
 import ./stage { Pose }
 
 // The first puppet belongs at spot 12 of the far rail. The second fills most of the middle rail.
 fn new_game() -> Game {
   start = stage_of([bar(8, :far, 10), bar(20, :middle, 5)])
   answer = stage_of([bar(8, :far, 12), bar(20, :middle, 5)])
-  Game.new(Puzzle.of(start, answer) else panic("it isn't a puzzle"))
+  Game.new(puzzle_of(start, answer))
 }
 
 fn Game.pose(self) -> Pose { @stage.puppets[0].pose }

@@ -1,10 +1,10 @@
-import ./helpers { bar, stage_of }
+import ./helpers { bar, puzzle_of, stage_of }
 
 // The near bar shades 28 to 42 by the first lamp, so it hides a far bar that starts at 27.
 fn decoy_for_bar(width: Size, lamp: Lamp) -> Stage? {
   answer = stage_of([bar(5, :near, 5), bar(width, :far, 27)])
   start = stage_of([bar(5, :far, 0), bar(width, :far, 27)])
-  decoy(Puzzle.of(start, answer) else panic("it isn't a puzzle"), answer, lamp)
+  decoy(puzzle_of(start, answer), answer, lamp)
 }
 
 test "a decoy moves a hidden puppet to another place where it's hidden" {

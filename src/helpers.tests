@@ -1,4 +1,5 @@
 import ./puppet { Puppet }
+import ./puzzle { Puzzle }
 import ./series { Number, PuzzleId }
 import ./stage { Hung, Pose, Rail, Spot, Stage }
 
@@ -11,6 +12,10 @@ pub fn stage_of(puppets: [Hung]) -> Stage {
   var stage = Stage.new()
   for hung in puppets { expect stage.add(hung) }
   stage
+}
+
+pub fn puzzle_of(start: Stage, answer: Stage) -> Puzzle {
+  Puzzle.of(start, answer) else panic("it isn't a puzzle")
 }
 
 pub fn ordinary(number: Number) -> PuzzleId { PuzzleId { series: :ordinary, number } }

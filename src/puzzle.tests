@@ -1,13 +1,9 @@
 import ./app { App }
 import ./game { Game, Move }
-import ./helpers { bar, hard, ordinary, stage_of }
+import ./helpers { bar, hard, ordinary, puzzle_of, stage_of }
 import ./series { PuzzleId }
 import ./solver
 import ./stage { Hung, Pose, Rail, Side }
-
-fn puzzle_of(start: Stage, answer: Stage) -> Puzzle {
-  Puzzle.of(start, answer) else panic("it isn't a puzzle")
-}
 
 test "missing and stray shadow are told apart, and counted" {
   stage = stage_of([bar(3, :far, 10)])
