@@ -8,20 +8,13 @@ import ./light { Lamp, screen_width }
 import ./series
 import ./stage { Hung, Rail }
 
-const muted = Style { dim: true }
-const lit = Style { color: :yellow, bold: true }
+pub const muted = Style { dim: true }
+pub const lit = Style { color: :yellow, bold: true }
 
 // It takes four rows, starting at `top`.
 pub fn draw(edit frame: Frame, app: App, palette: ColorSupport, top: Int) {
   for rail in Rail.all {
-    row = top + Int(rail)
-    frame.put(left_end(rail), row, "─".repeat(rail.length), muted)
-    frame.put(
-      screen_width + 1,
-      row,
-      "{rail.name.pad_end(6)} ×{rail.scale} shift {rail.shift}",
-      if rail == app.picked_puppet().pose.rail { lit } else { muted },
-    )
+    frame.put(left_end(rail), top + Int(rail), "─".repeat(rail.length), muted)
   }
 
   for index, hung in app.game.stage.puppets {

@@ -12,8 +12,8 @@ pub const cotton_rows = screen_height / 2
 data Square { mark: Mark, is_picked: Bool = false }
 
 pub fn draw(edit frame: Frame, app: App, palette: ColorSupport) {
-  is_plain = app.look is :target or app.game.is_won()
-  highlighted = if is_plain { none } else { some(app.picked_puppet()) }
+  shows_pick = app.look is not :target and not app.game.is_won()
+  highlighted = if shows_pick { some(app.picked_puppet()) } else { none }
   for row in 0..cotton_rows {
     top = screen_height - 1 - 2 * row
     for x in 0..screen_width {

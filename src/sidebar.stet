@@ -1,16 +1,26 @@
-// Draws what's beside the cotton: the cast, a few words on how things stand, and the keys.
+// Draws all that's to the right of the cotton and the rails. From the top, that's the title, the
+// view's caption, the cast, the legend, the status, the keys and the rails' captions.
 import colors { ColorSupport }
 import extra/tui { Frame, Run, Style }
 import ./app { App, Notice }
+import ./backstage { lit, muted }
 import ./cotton
 import ./light { screen_width }
 import ./series { PuzzleId }
-import ./stage { Hung }
+import ./stage { Hung, Rail }
 
 const left = screen_width + 1
 const width = 19
+
+// The largest cast has a row for each puppet. A smaller one leaves the rest blank.
 const cast_rows = 6
-const keys_top = 14
+
+// Each rail's caption is level with the rail, and the keys end just above those.
+const rails_top = cotton.cotton_rows
+const keys_top = rails_top - keys.size
+
+// One line of keys doesn't fit there, so it goes below the captions, level with the lamps.
+const last_keys_row = rails_top + Rail.all.size
 
 const keys: List<Text> = [
   "←→ slide  , . by 5",
@@ -21,22 +31,17 @@ const keys: List<Text> = [
   "v view    h hint",
 ]
 
+const last_keys = "n p puzzle  q quit"
+
 pub fn draw(edit frame: Frame, app: App, palette: ColorSupport) {
+  draw_rail_captions(edit frame, app)
+
   heading = title(app.id)
   for row, line in heading { frame.put(left, row, line, Style { bold: true }) }
-  frame.put(left, heading.size, app.look.caption, Style { dim: true })
+  frame.put(left, heading.size, app.look.caption, muted)
 
   cast_top = heading.size + 1
-  for index, hung in app.game.stage.puppets {
-    pointer = if index == app.picked { "▸" } else { " " }
-    style = if index == app.picked { Style { color: :yellow, bold: true } } else { Style {} }
-    frame.put(
-      left,
-      cast_top + index,
-      "{pointer}{index + 1} {hung.puppet.name.pad_end(8)} {hung.pose.rail.name}",
-      style,
-    )
-  }
+  draw_cast(edit frame, app, cast_top)
 
   // Under a title of two lines, the question before quitting needs the legend's row.
   words_top = cast_top + cast_rows
@@ -44,8 +49,31 @@ pub fn draw(edit frame: Frame, app: App, palette: ColorSupport) {
   if words_top + words.size < keys_top { words.insert(0, legend(palette)) }
   for row, line in words { frame.put_row(left, words_top + row, line) }
 
-  for row, line in keys { frame.put(left, keys_top + row, line, Style { dim: true }) }
-  frame.put(left, 23, "n p puzzle  q quit", Style { dim: true })
+  for row, line in keys { frame.put(left, keys_top + row, line, muted) }
+  frame.put(left, last_keys_row, last_keys, muted)
+}
+
+fn draw_rail_captions(edit frame: Frame, app: App) {
+  for rail in Rail.all {
+    frame.put(
+      left,
+      rails_top + Int(rail),
+      "{rail.name.pad_end(6)} ×{rail.scale} shift {rail.shift}",
+      if rail == app.picked_puppet().pose.rail { lit } else { muted },
+    )
+  }
+}
+
+fn draw_cast(edit frame: Frame, app: App, top: Int) {
+  for index, hung in app.game.stage.puppets {
+    pointer = if index == app.picked { "▸" } else { " " }
+    frame.put(
+      left,
+      top + index,
+      "{pointer}{index + 1} {hung.puppet.name.pad_end(8)} {hung.pose.rail.name}",
+      if index == app.picked { lit } else { Style {} },
+    )
+  }
 }
 
 // The largest number just fits on a line by itself.
@@ -62,11 +90,13 @@ fn legend(palette: ColorSupport) -> List<Run> {
   [
     cotton.swatch(:shadow, palette, is_picked: true),
     cotton.swatch(:stray, palette, is_picked: true),
-    Run { text: " lighter = picked", style: Style { dim: true } },
+    Run { text: " lighter = picked", style: muted },
   ]
 }
 
-// Each of these has to fit in five lines.
+// Between the legend and the keys there are five lines, or four under a title of two lines, which
+// only the hard series has. So each of these has to fit in four, unless it's only said in the
+// story. The question may have five, since the legend gives way to it.
 fn status(app: App) -> Run {
   if app.is_asking {
     return Run { text: question(app), style: Style { bold: true, reverse: true } }

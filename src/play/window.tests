@@ -7,6 +7,7 @@ import ../helpers { ordinary }
 import ../series { PuzzleId }
 import ../sidebar
 import ./player { Player, down, keys_for }
+import ./screen { text_at }
 
 // Which cells of a frame have anything on them.
 fn inked_cells(frame: Frame) -> List<(Int, Int)> {
@@ -37,6 +38,10 @@ test "in any puzzle, nothing is cut off by the window, and no part draws over an
   cells = parts.flat_map(part => inked_cells(part))
   expect cells.filter(((column, row)) => column >= 80 or row >= 24) == []
   expect Set.of(cells).size == cells.size
+
+  // The sidebar draws these first, so it would show if the rest of it drew over them.
+  expect [20, 21, 22].map(row => text_at(parts[2], row, 61, 19))
+    == ["far    ×1 shift 1  ", "middle ×2 shift 7  ", "near   ×3 shift 13 "]
 }
 
 test "in a larger window, the whole theater is in the middle" {
