@@ -1,9 +1,9 @@
-// Makes a puzzle by hanging an answer at random, and keeping its shadows as the targets.
+// What ordinary.stet and hard.stet both make their puzzles from: a cast, a random answer, the
+// line-up to start from, and the checks that hold in both series. Each has its own further checks.
 import random { Rng }
 import ./light { Lamp, screen_height, screen_width, shades }
 import ./props { props }
 import ./puppet { Puppet }
-import ./puzzle { Puzzle }
 import ./stage { Hung, Pose, Rail, Stage }
 
 const troupe: List<Puppet> = props.map(prop => Puppet.new(prop.name, prop.lift, prop.drawing))
@@ -14,24 +14,6 @@ pub type CastSize = Int where 3 <= it <= 6
 // A cast like this can't wall itself in, as solver.stet proves.
 pub spec fn is_small_cast(puppets: [Hung]) -> Bool {
   puppets.size <= 6 and every hung in puppets { hung.puppet.width <= 9 }
-}
-
-// The same seed and size always give the same puzzle.
-pub fn from_seed(seed: Int, size: CastSize) -> Puzzle {
-  claim result.start.puppets.size == size
-  claim is_small_cast(result.start.puppets)
-  claim uses_every_rail(result.answer())
-  claim is_fair(result.answer()) and tangled_count(result.answer()) >= size - 2
-
-  var rng = random.new(seed)
-  loop {
-    cast = choose_cast(edit rng, size)
-    answer = scatter(edit rng, cast) else continue
-    if not is_fair(answer) or tangled_count(answer) < size - 2 { continue }
-
-    // It can't start solved, since a fair shadow from the near rail is taller than the line-up.
-    return Puzzle.of(line_up(cast), answer) else panic("the line-up and the answer make no puzzle")
-  }
 }
 
 pub spec fn uses_every_rail(stage: Stage) -> Bool {
@@ -83,38 +65,17 @@ pub fn line_up(cast: [Frozen<Puppet>]) -> Stage {
   stage
 }
 
-// A puppet can only be found from the shadow that it adds to the others'. So each has to show most
-// of itself by one lamp, and at least a little by the other, to give away how far it shifts.
-fn is_fair(stage: Stage) -> Bool {
-  for hung in stage.puppets {
-    area = shadow_area(hung)
-    first = exposure(stage, hung, :first).alone
-    second = exposure(stage, hung, :second).alone
-    if max(first, second) * 3 < area * 2 or min(first, second) * 5 < area { return false }
-  }
-
-  true
-}
-
 // A hard puzzle asks less: that the puppet shows most of itself by one lamp.
 pub fn can_be_found(stage: Stage, hung: Hung) -> Bool {
   Lamp.all.any(lamp => exposure(stage, hung, lamp).alone * 3 >= shadow_area(hung) * 2)
 }
 
-// Shadows that stand apart are only there to be copied. A puppet is tangled if, by one of the
-// lamps, a third of its shadow falls on others'.
-fn tangled_count(stage: Stage) -> Size {
-  stage.puppets.count(hung => {
-    Lamp.all.any(lamp => exposure(stage, hung, lamp).merged * 3 >= shadow_area(hung))
-  })
-}
-
-fn shadow_area(hung: Hung) -> Int { hung.puppet.area() * hung.pose.rail.scale.pow(2) }
+pub fn shadow_area(hung: Hung) -> Int { hung.puppet.area() * hung.pose.rail.scale.pow(2) }
 
 // How many squares of the screen a puppet shades by itself, and how many along with others.
-data Exposure { alone: Size = 0, merged: Size = 0 }
+pub data Exposure { alone: Size = 0, merged: Size = 0 }
 
-fn exposure(stage: Stage, hung: Hung, lamp: Lamp) -> Exposure {
+pub fn exposure(stage: Stage, hung: Hung, lamp: Lamp) -> Exposure {
   var found = Exposure {}
   for x in 0..screen_width {
     for y in 0..screen_height {

@@ -3,6 +3,7 @@
 import ./generate { CastSize, is_small_cast }
 import ./hard { is_hard }
 import ./light { Lamp }
+import ./ordinary
 import ./puzzle { Puzzle }
 import ./story
 
@@ -31,7 +32,7 @@ pub fn puzzle_at(id: PuzzleId) -> Puzzle {
   if id.is_story() { return story.quarrel_and_embrace() }
   size = cast_size(id.series, id.number)
   match id.series {
-    :ordinary => generate.from_seed(id.number, size)
+    :ordinary => ordinary.from_seed(id.number, size)
     :hard => hard.from_seed(id.number, size)
   }
 }
