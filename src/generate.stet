@@ -65,10 +65,9 @@ pub fn line_up(cast: [Frozen<Puppet>]) -> Stage {
   stage
 }
 
-// A hard puzzle asks less: that the puppet shows most of itself by one lamp.
-pub fn can_be_found(stage: Stage, hung: Hung) -> Bool {
-  Lamp.all.any(lamp => exposure(stage, hung, lamp).alone * 3 >= shadow_area(hung) * 2)
-}
+// A puppet can only be found from the shadow that it adds to the others'. So in either series, this
+// has to hold by one of the lamps: it casts two thirds of its shadow alone.
+pub fn shows_most(hung: Hung, seen: Exposure) -> Bool { seen.alone * 3 >= shadow_area(hung) * 2 }
 
 pub fn shadow_area(hung: Hung) -> Int { hung.puppet.area() * hung.pose.rail.scale.pow(2) }
 

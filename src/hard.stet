@@ -2,11 +2,11 @@
 // shadows for each lamp.
 import random
 import ./generate {
-  CastSize, can_be_found, choose_cast, is_small_cast, line_up, scatter, uses_every_rail,
+  CastSize, choose_cast, exposure, is_small_cast, line_up, scatter, shows_most, uses_every_rail,
 }
 import ./light { Lamp, hides, is_dark, is_hidden, screen_height, screen_width }
 import ./puzzle { Puzzle, has_same_puppets }
-import ./stage { Pose, Rail, Stage }
+import ./stage { Hung, Pose, Rail, Stage }
 
 pub spec fn is_hard(answer: Stage) -> Bool {
   uses_every_rail(answer)
@@ -79,6 +79,11 @@ fn passes_checks(puzzle: Puzzle, answer: Stage) -> Bool {
   Rail.all.all(rail => answer.puppets.any(hung => hung.pose.rail == rail))
     and answer.puppets.all(hung => can_be_found(answer, hung))
     and Lamp.all.all(lamp => decoy(puzzle, answer, lamp) is not none)
+}
+
+// One lamp is enough, since the other may hide the puppet.
+fn can_be_found(stage: Stage, hung: Hung) -> Bool {
+  Lamp.all.any(lamp => shows_most(hung, exposure(stage, hung, lamp)))
 }
 
 // Looks for an arrangement that matches this lamp's target and fails the other's, by moving a

@@ -1,11 +1,12 @@
 // Makes an ordinary puzzle, by hanging answers at random until one is fair and tangled enough.
 import random
 import ./generate {
-  CastSize, choose_cast, exposure, is_small_cast, line_up, scatter, shadow_area, uses_every_rail,
+  CastSize, Exposure, choose_cast, exposure, is_small_cast, line_up, scatter, shadow_area,
+  shows_most, uses_every_rail,
 }
 import ./light { Lamp }
 import ./puzzle { Puzzle }
-import ./stage { Stage }
+import ./stage { Hung, Stage }
 
 // The same seed and size always give the same puzzle.
 pub fn from_seed(seed: Int, size: CastSize) -> Puzzle {
@@ -25,18 +26,17 @@ pub fn from_seed(seed: Int, size: CastSize) -> Puzzle {
   }
 }
 
-// A puppet can only be found from the shadow that it adds to the others'. So each has to show most
-// of itself by one lamp, and at least a little by the other, to give away how far it shifts.
+// Each puppet shows most of itself by one lamp, as in a hard puzzle. Here it also has to show a
+// little by the other, to give away how far it shifts.
 fn is_fair(stage: Stage) -> Bool {
-  for hung in stage.puppets {
-    area = shadow_area(hung)
-    first = exposure(stage, hung, :first).alone
-    second = exposure(stage, hung, :second).alone
-    if max(first, second) * 3 < area * 2 or min(first, second) * 5 < area { return false }
-  }
-
-  true
+  stage.puppets.all(hung => {
+    // Measuring takes most of the generator's time, so the two rules share it.
+    by_lamp = [exposure(stage, hung, :first), exposure(stage, hung, :second)]
+    by_lamp.any(seen => shows_most(hung, seen)) and by_lamp.all(seen => shows_a_little(hung, seen))
+  })
 }
+
+fn shows_a_little(hung: Hung, seen: Exposure) -> Bool { seen.alone * 5 >= shadow_area(hung) }
 
 // Shadows that stand apart are only there to be copied. A puppet is tangled if, by one of the
 // lamps, a third of its shadow falls on others'.
