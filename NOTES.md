@@ -21,15 +21,13 @@
 Puppets and shadows
 - A puppet can't be raised or lowered. Each hangs at a fixed height.
 - The lamps stand on the floor, so shadows grow upward. Shadow that falls above the screen or beside it isn't judged.
-- One scene shows at a time. The counts of wrong squares are shown for both.
 - If two spots are equally close for a puppet that changes rails, it takes the one on the left.
 - A flip counts even if the puppet looks the same both ways. It puts a puzzle under way, and the puppet is only in place with the answer's flip.
 - A restart that changes nothing leaves nothing new to undo.
-- A won puzzle's lamps take turns every two seconds.
 
 The key a
 - It works in any puzzle, as often as I like, and doesn't lock the puppet. It uses the answer, even where another arrangement would win too.
-- The screen then says by name that it has hung the puppet, or that the puppet is already in place. If the move wins, it shows Bravo instead.
+- The screen then says by name that it has hung the puppet, or that the puppet is already in place. If the move wins, it shows Bravo instead. In a won puzzle, a is refused like any move, wherever the puppet hangs.
 
 The puzzles
 - Ordinary 2 and 3 have three puppets, 4 to 6 have four, 7 to 9 have five, and the rest have six. Hard 1 to 3 have four, 4 to 6 have five, and the rest have six, from the same props.

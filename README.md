@@ -1,18 +1,64 @@
 # Two Lamps, One Screen
-A shadow puzzle for the terminal. Flat puppets hang on three rails behind a cotton screen, lit by either of two lamps. Slide them, flip them and move them between rails until one arrangement casts both target scenes. The first puzzle is a quarrel by one lamp and an embrace by the other. The rest are generated. A puzzle's *answer* is the arrangement that its targets were made from.
+This is a shadow puzzle that you play in a terminal. Flat puppets hang on three rails behind a cotton screen, and either of two lamps can light them. Each lamp has a target, which is the scene that it should cast. You slide the puppets, flip them and move them between rails, until one arrangement casts both scenes. In the first puzzle, one lamp has to show a quarrel, and the other an embrace.
+
+## Building it, and winning a first puzzle
+You need Stet to build the game, and a window of at least 80 by 24 to play it. It looks best with 256 colors. These commands build it and open puzzle 2, which has just three puppets.
 
     stet build
-    tmp/main               # starts with the quarrel
-    tmp/main --puzzle 12   # starts at a later puzzle
-    tmp/main --hard 3      # starts in the hard series
+    tmp/main --puzzle 2
 
-There are two series, each numbered from 1. In a generated *ordinary* puzzle, every puppet shows by both lamps. In a *hard* one, each lamp hides a puppet in the others' shadows, so neither scene is enough.
+1. Press `↓ ↓ → →`. That takes the rabbit to the rail nearest the lamps, and slides it into place.
+2. Press `2 . . → → →`. That picks the dancer, and slides it to the right.
+3. Press `3 ↓ , , , → f`. That picks the dog, takes it to the middle rail, slides it and flips it.
 
-It needs a window of at least 80 by 24, and looks best with 256 colors.
+The screen then says "Bravo! Both scenes are right. Press n for the next puzzle." The lamps take turns every two seconds, to show you both scenes. Press q to quit.
 
-## Playing
-**Blue** is shadow that's missing, **red** is stray shadow, and **black** is right. The puppet that you've picked is lighter: gray where it's right, and orange where it strays, or magenta with 16 colors. The sidebar shows both. Only the outline is judged, so any arrangement that matches both targets wins.
+With no options, `tmp/main` starts with the quarrel. `tmp/main --hard 3` starts at puzzle 3 of the hard series.
 
+## The keys
+| Key | What it does |
+|-|-|
+| Tab, Shift-Tab, or a puppet's number | Picks a puppet. |
+| ← → | Slides the picked puppet, hopping over any neighbors. With Shift, or as `,` and `.`, it slides five times. |
+| ↑ ↓ | Moves it a rail toward the screen, or toward the lamps. It passes over a rail that has no room. |
+| f | Flips it. |
+| Space | Lights the other lamp. |
+| v | Shows the target alone, your shadow alone, or both. |
+| h | Gives a hint, which names the picked puppet's rail in the answer. In a hard puzzle, it also says which lamp hides the puppet, if one does. |
+| a | Hangs the picked puppet as it hangs in the answer, as one move. |
+| u | Undoes a move or a restart. |
+| r | Restarts the puzzle. |
+| n, p | Turns to the next puzzle, or the one before, in this series. |
+| s | Switches to the other series, where you last were in it. |
+| q | Quits, but asks first if any puzzle is under way. |
+| Ctrl-C | Quits without asking. |
+
+A puzzle's *answer* is the arrangement that its targets were made from. Only the outline is judged, so any arrangement that matches both targets wins too. Once you've won, the puzzle takes no more moves until you undo or restart.
+
+If other puppets are in the way, a moves nothing, and names them. Pick each of those and move it aside with the arrows, and then try again.
+
+## Reading the screen
+The picture shows one lamp's scene at a time. **Blue** is shadow that's missing, **red** is stray shadow, and **black** is right. The shadow of the puppet that you've picked is lighter, as the sidebar says. It's gray where it's right, and where it strays it's orange, or magenta with 16 colors.
+
+Below the picture are the rails, seen from above, and the lamps, each with its counts of missing and stray squares. Each puppet is a bar there, such as `[ 4 ]`, or `< 4 >` if it's flipped. The first lamp pushes shadows to the right, and the second to the left. Nearer the lamps, a shadow is larger and is pushed farther, so it jumps sideways when its puppet changes rails.
+
+| Rail | Enlarges a shadow | Each lamp shifts it by |
+|-|-|-|
+| far from the lamps | ×1 | 1 square |
+| middle | ×2 | 7 squares |
+| near the lamps | ×3 | 13 squares |
+
+The sidebar lists the puppets and the keys, and says how things stand. A *notice* there, such as a hint or a refusal, stays until the next key.
+
+## The two series
+There are two series of puzzles, each numbered from 1, and a number always gives the same puzzle. All but the quarrel are generated. In a generated *ordinary* puzzle, every puppet shows by both lamps. In a *hard* one, each lamp hides a puppet in the others' shadows, so neither scene is enough.
+
+## Quitting
+Each puzzle is kept as you left it until the program ends, but nothing is saved. A puzzle is *under way* if it isn't won and its arrangement differs from its first one, even if you've turned to another. If any is, q says how many you'd lose. Then y quits, another q leaves the question up, and any other key just takes it away.
+
+A restarted puzzle isn't under way, though u could still bring its work back. So r and then q quits at once, if no other puzzle is under way.
+
+## Playing without colors
 A terminal's cell holds two squares, one above the other. Without colors, as with `NO_COLOR=1`, the picked puppet isn't lighter, and each pair of squares has its own glyph. Dots are missing shadow, and a cross or a stroke is stray shadow, each in its own half of the cell. If the other half is right shadow, the dots are denser, and the cross is upright. The dots are Braille patterns, so the terminal's font needs those.
 
 | Upper square | Over lit | Over right shadow | Over missing | Over stray |
@@ -22,40 +68,13 @@ A terminal's cell holds two squares, one above the other. Without colors, as wit
 | missing | `⠑` | `⠛` | `░` | `¡` |
 | stray | `ˣ` | `⁺` | `!` | `x` |
 
-Below the screen are the rails, seen from above, and the lamps. Each puppet is a bar there, `[ 4 ]`, or `< 4 >` if it's flipped. The first lamp pushes shadows to the right, and the second to the left.
-
-| Rail | Enlarges a shadow | Each lamp shifts it by |
-|-|-|-|
-| far from the lamps | ×1 | 1 square |
-| middle | ×2 | 7 squares |
-| near the lamps | ×3 | 13 squares |
-
-| Key | What it does |
-|-|-|
-| Tab, Shift-Tab, or a puppet's number | Picks a puppet |
-| ← → | Slides it. With Shift, or as `,` and `.`, five times |
-| ↑ ↓ | Moves it a rail toward the screen, or toward the lamps |
-| f | Flips it |
-| Space | Lights the other lamp |
-| v | Shows the target alone, your shadow alone, or both |
-| h | Names the picked puppet's rail in the answer. In a hard puzzle, it also says which lamp hides it, if one does |
-| a | Hangs the picked puppet as it hangs in the answer, as one move. If other puppets are in the way, it moves nothing, and names them. Pick each of those and move it aside with the arrows, then try again |
-| u, r | Undoes a move, or restarts the puzzle |
-| n, p | Turns to the next puzzle, or the one before, in this series |
-| s | Switches to the other series, where you last were in it |
-| q | Quits, but asks first if any puzzle is under way |
-| Ctrl-C | Quits without asking |
-
-A puzzle is under way if it isn't won and its arrangement differs from its first one, even if you've turned to another. Nothing is saved, so q says how many you'd lose. Then y quits, another q leaves the question up, and any other key just takes it away.
-
-A restarted puzzle isn't under way, though u could still bring its work back. So r and then q quits at once, if no other puzzle is under way.
-
-A hint or a refusal stays until the next key. A paste isn't a key, and changes nothing, so long as the terminal marks it as a paste.
+## Pastes and slow connections
+A paste isn't a key, and changes nothing, so long as the terminal marks it as a paste.
 
 Keys such as the arrows arrive as escape sequences. If one stalls just after its start for more than about 50 ms, as for 80 ms on a bad connection, the rest is read as plain keys, since that can't be told from typing. Shift-← then picks puppet 2, for instance. If a paste's mark stalls like that, its start counts as a key, but the pasted text is still ignored.
 
 ## What's proved
-These rules are proved of the game's actions. Which key does which action, and what's then drawn or written on the screen, are only tested.
+A rule that's proved holds for every input, where a test only tries some. These rules are proved of the game's actions. Which key does which action, and what's then drawn or written on the screen, are only tested.
 
 Moving
 - Puppets on one rail never overlap, and none hangs past a rail's end.
@@ -93,16 +112,17 @@ It's proved that no puzzle is given out without passing these checks.
 - In a hard answer, each lamp hides a puppet: its whole shadow falls on the screen, and others shade every square of it.
 - Neither scene of a hard puzzle is enough. For each lamp, some legal arrangement of its puppets matches that target exactly and fails the other.
 
-The generators are also proved to make the checks below. That these measure shadows rightly is only tested, by measuring hard 1 to 100 and a sample of other answers another way.
-- In a generated answer, every puppet casts at least two thirds of its shadow alone by one lamp.
+The generators are also proved to make the checks below. That these measure shadows rightly is only tested, in src/answers.tests, by measuring hard 1 to 100 and a sample of other answers another way.
+- In a generated answer, every puppet casts at least two thirds of its shadow alone, on the screen, by one lamp.
 - In an ordinary one, it also casts at least a fifth alone by the other lamp. All the puppets but two at most have a third or more of their shadow merged with others' by some lamp.
 
 ## What's only tested
-- That the first puzzle can be won. A test plays it by its keys.
+Tests check the things below, but no proof does. `stet prove` checks the proofs, and `stet test --scripts` runs the tests.
+- That the first puzzle can be won. A test plays it by its keys, and another plays the example above.
 - That the generators find a puzzle. They try until one passes the checks, and aren't proved to end. test/run.stet gives each of hard 1 to 100 a quarter of a second to open.
 - That a puzzle's two targets differ from each other, and that no two of hard 1 to 100 share one.
 - That a number still gives the puzzle that it always has. Ordinary 1 to 40, hard 1 to 100 and two much later ones of each are recorded in src/series.tests.
-- The rails' lengths, and the numbers in the table above. The proofs take them from the code.
+- The rails' lengths, and the numbers in the table of rails. The proofs take them from the code.
 - Reading the puppets' drawings, and the pictures of the quarrel and the embrace.
 - What each key and option does, that a notice lasts until the next key, and that the lamps take turns after a win.
 - That a paste changes nothing.

@@ -10,6 +10,16 @@ test "the quarrel and the embrace can be won from the keyboard" {
   expect player.app.game.is_won()
 }
 
+test "README.md's example wins puzzle 2, and says what it shows" {
+  var player = Player.new(id: ordinary(2))
+  _ = player.press("{down}{down}{right}{right}")
+  _ = player.press("2..{right}{right}{right}")
+  expect status(player.press("3{down},,,{right}f"))
+    == "Bravo! Both scenes are right. Press n for the next puzzle."
+  _ = player.press("q")
+  expect player.session.has_quit()
+}
+
 test "a generated puzzle of six puppets can be won from the keyboard" {
   var player = Player.new(id: ordinary(12))
   _ = player.press("4{down}{down}{right}{right}{right}f5{down}{down}f1{down}....f")
